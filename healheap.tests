@@ -1,0 +1,53 @@
+import sim
+import tasks
+
+test "a new object is blank, and keeps what's written to it" {
+  var heap = Heap(2)
+  incident = heap.allocate(references: 2, values: 3)
+  expect heap.reference_count(incident) == 2 and heap.value_count(incident) == 3
+  expect heap.load(incident, 1) is none and heap.value(incident, 2) == 0
+
+  note = heap.allocate(references: 0, values: 1)
+  heap.store(incident, 1, note)
+  heap.store(incident, 0, incident)
+  heap.set_value(incident, 0, Int.min_value())
+  expect heap.load(incident, 1) == note and heap.load(incident, 0) == incident
+  expect heap.value(incident, 0) == Int.min_value() and heap.value(note, 0) == 0
+
+  heap.store(incident, 1, none)
+  expect heap.load(incident, 1) is none
+}
+
+test "an object may fill a page, but no more" {
+  var heap = Heap(3, page_words: 64)
+  expect heap.allocate(30, 33) succeeds
+  expect heap.allocate(30, 34) fails :larger_than_a_page
+  expect heap.allocate(1 << 56, 1 << 56) fails :larger_than_a_page
+}
+
+test "allocation leaves the last page for the collector" {
+  var heap = Heap(3, page_words: 64)
+  for _ in 0..16 { _ = heap.allocate(0, 7) }
+  expect heap.allocate(0, 0) fails :out_of_memory
+}
+
+// Runs a caller's mistake on a heap that has one object, with one field of each kind.
+fn panics(mistake: concurrent fn(edit Heap, Ref)) -> Bool {
+  sim.allow_panics(1)
+  tasks.isolated(() => {
+    var heap = Heap(2, page_words: 64)
+    object = heap.allocate(1, 1) catch _ { return false }
+    mistake(edit heap, object)
+    false
+  }) catch _ {
+    true
+  }
+}
+
+test "a field past an object's end is refused" {
+  expect not panics((edit heap, object) => heap.set_value(object, 0, 5))
+  expect panics((edit heap, object) => heap.set_value(object, 1, 5))
+  expect panics((edit heap, object) => { _ = heap.value(object, 1) })
+  expect panics((edit heap, object) => heap.store(object, 1, none))
+  expect panics((edit heap, object) => { _ = heap.load(object, 1) })
+}
