@@ -4,6 +4,7 @@ pub module
 
 import ./parts/header
 import ./parts/pages { Pages, Region }
+import ./parts/roots { Roots }
 import ./parts/tags { Address, Color }
 
 // One page is kept back, so that the collector always has somewhere to move objects to.
@@ -16,6 +17,9 @@ pub type PageWords = pages.PageWords
 pub type Ref { address: Address }
 
 Ref is Equal
+
+// A reference field outside the heap. It keeps its object alive until it's removed.
+pub type Root = roots.Root
 
 pub type AllocationError = out_of_memory | larger_than_a_page
 
@@ -32,6 +36,7 @@ AllocationError is Shown {
 pub unique type Heap {
   words: List<Int>,
   pages: Pages,
+  roots: Roots = Roots(),
   new_objects: Region = Region {},
   good_color: Color = :remapped,
 }
@@ -76,6 +81,18 @@ pub fn Heap.set_value(edit self, object: Ref, field: Size, value: Int) {
 pub fn Heap.reference_count(self, object: Ref) -> Int { header.reference_count(@header_of(object)) }
 
 pub fn Heap.value_count(self, object: Ref) -> Int { header.value_count(@header_of(object)) }
+
+pub fn Heap.add_root(edit self, target: Ref?) -> Root { @roots.add(@word_for(target)) }
+
+pub fn Heap.load_root(edit self, root: Root) -> Ref? {
+  @ref_to(@roots.words[@roots.position_of(root)])
+}
+
+pub fn Heap.store_root(edit self, root: Root, target: Ref?) {
+  @roots.words[@roots.position_of(root)] = @word_for(target)
+}
+
+pub fn Heap.remove_root(edit self, root: Root) { @roots.remove(root) }
 
 fn Heap.header_of(self, object: Ref) -> Int { @words[object.address] }
 

@@ -31,6 +31,19 @@ test "allocation leaves the last page for the collector" {
   expect heap.allocate(0, 0) fails :out_of_memory
 }
 
+test "a root holds what was last stored in it" {
+  var heap = Heap(2)
+  fire = heap.allocate(0, 1)
+  flood = heap.allocate(0, 1)
+  first = heap.add_root(fire)
+  second = heap.add_root(none)
+  expect heap.load_root(first) == fire and heap.load_root(second) is none
+
+  heap.store_root(second, flood)
+  heap.remove_root(first)
+  expect heap.load_root(second) == flood
+}
+
 // Runs a caller's mistake on a heap that has one object, with one field of each kind.
 fn panics(mistake: concurrent fn(edit Heap, Ref)) -> Bool {
   sim.allow_panics(1)
@@ -50,4 +63,13 @@ test "a field past an object's end is refused" {
   expect panics((edit heap, object) => { _ = heap.value(object, 1) })
   expect panics((edit heap, object) => heap.store(object, 1, none))
   expect panics((edit heap, object) => { _ = heap.load(object, 1) })
+}
+
+test "a removed root isn't mistaken for the one that takes its slot" {
+  expect panics((edit heap, object) => {
+    removed = heap.add_root(object)
+    heap.remove_root(removed)
+    _ = heap.add_root(object)
+    _ = heap.load_root(removed)
+  })
 }
