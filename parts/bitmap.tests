@@ -1,0 +1,18 @@
+test "a run changes just its own bits, wherever it starts and ends" {
+  start = each(0, 1, 63, 64, 65)
+  size = each(1, 2, 62, 63, 64, 65, 127)
+  var ones = [u64(0); 3], zeros = [u64.max_value(); 3]
+  set_run(edit ones, start, size)
+  clear_run(edit zeros, start, size)
+  expect count(ones) == size
+  for index in 0..192 {
+    is_in_run = start <= index < start + size
+    expect has(ones, index) == is_in_run and has(zeros, index) != is_in_run
+  }
+}
+
+test "setting a bit leaves the others alone" {
+  var blocks = [u64(0); 2]
+  for index in [0, 63, 64, 64] { set(edit blocks, index) }
+  expect blocks == [0x8000_0000_0000_0001, 1]
+}
