@@ -2,6 +2,9 @@
 
 pub module
 
+part collector
+
+import ./parts/bitmap
 import ./parts/header
 import ./parts/pages { Pages, Region }
 import ./parts/roots { Roots }
@@ -14,7 +17,10 @@ pub type PageCount = Size where it > reserved_pages
 pub type PageWords = pages.PageWords
 
 // An object that an operation has in hand. Two Refs are equal if they're for the same object.
-pub type Ref { address: Address }
+//
+// The collector doesn't know about Refs, so they all expire when it's next called. That happens
+// even if it moves nothing, so that a mistake shows the first time. Keep a Root instead.
+pub type Ref { address: Address, turn: Int }
 
 Ref is Equal
 
@@ -32,6 +38,18 @@ AllocationError is Shown {
   }
 }
 
+pub type Phase = idle | marking | selecting
+
+// What the collector has done since the heap was made.
+pub data Totals {
+  cycles: Int = 0,
+  // The loads that failed the bit test, and so rewrote their field or root.
+  repairs: Int = 0,
+  pages_freed: Int = 0,
+}
+
+pub data Report { phase: Phase, free_pages: Int, totals: Totals }
+
 // It's unique because a copy made by accident would be a second copy of every object.
 pub unique type Heap {
   words: List<Int>,
@@ -39,11 +57,36 @@ pub unique type Heap {
   roots: Roots = Roots(),
   new_objects: Region = Region {},
   good_color: Color = :remapped,
+  bad_mask: Int = tags.bad_mask_for(:remapped),
+  // Counts the calls of the collector, to tell which Refs have expired.
+  turn: Int = 0,
+  phase: Phase = :idle,
+  // Has a bit for each word, which marking sets if the word is part of a live object.
+  marks: List<u64>,
+  // The addresses of the marked objects whose references haven't been followed yet.
+  unscanned: List<Int>,
+  // How far selection has got.
+  next_page: Int = 0,
+  totals: Totals = Totals {},
 }
 
 // Makes an empty heap of `page_count * page_words` words, of 8 bytes each.
 pub fn Heap.new(page_count: PageCount, page_words: PageWords = 4096) -> Heap {
-  Heap { words: List.filled(page_count * page_words, 0), pages: Pages(page_count, page_words) }
+  word_count = page_count * page_words
+
+  // Growing this list in a step would copy it, which takes longer in a larger heap.
+  var unscanned = List<Int>()
+  unscanned.reserve(word_count)
+  Heap {
+    words: List.filled(word_count, 0),
+    pages: Pages(page_count, page_words),
+    marks: List.filled(word_count / bitmap.block_size, u64(0)),
+    unscanned,
+  }
+}
+
+pub fn Heap.report(self) -> Report {
+  Report { phase: @phase, free_pages: @pages.free_count(), totals: @totals }
 }
 
 // Makes an object whose references are empty and whose values are 0. It takes one more word than
@@ -54,7 +97,7 @@ pub fn Heap.allocate(edit self, references: Size, values: Size) -> Ref fails All
   address = @new_objects.carve(size) else @find_room(size)
   @words[address] = header.pack(references, size)
   @words[address + 1..address + size].fill(0)
-  Ref { address }
+  Ref { address, turn: @turn }
 }
 
 fn Heap.find_room(edit self, size: Size) -> Int fails AllocationError {
@@ -65,7 +108,9 @@ fn Heap.find_room(edit self, size: Size) -> Int fails AllocationError {
 
 // Returns the object that a reference field refers to, or none if it's empty.
 pub fn Heap.load(edit self, object: Ref, field: Size) -> Ref? {
-  @ref_to(@words[@reference_position(object, field)])
+  position = @reference_position(object, field)
+  if tags.needs_repair(@words[position], @bad_mask) { @words[position] = @repair(@words[position]) }
+  @ref_to(@words[position])
 }
 
 pub fn Heap.store(edit self, object: Ref, field: Size, target: Ref?) {
@@ -85,7 +130,10 @@ pub fn Heap.value_count(self, object: Ref) -> Int { header.value_count(@header_o
 pub fn Heap.add_root(edit self, target: Ref?) -> Root { @roots.add(@word_for(target)) }
 
 pub fn Heap.load_root(edit self, root: Root) -> Ref? {
-  @ref_to(@roots.words[@roots.position_of(root)])
+  position = @roots.position_of(root)
+  word = @roots.words[position]
+  if tags.needs_repair(word, @bad_mask) { @roots.words[position] = @repair(word) }
+  @ref_to(@roots.words[position])
 }
 
 pub fn Heap.store_root(edit self, root: Root, target: Ref?) {
@@ -94,7 +142,15 @@ pub fn Heap.store_root(edit self, root: Root, target: Ref?) {
 
 pub fn Heap.remove_root(edit self, root: Root) { @roots.remove(root) }
 
-fn Heap.header_of(self, object: Ref) -> Int { @words[object.address] }
+fn Heap.address_of(self, object: Ref) -> Address {
+  if object.turn != @turn {
+    panic("the Ref has expired, since the collector has been called")
+  }
+
+  object.address
+}
+
+fn Heap.header_of(self, object: Ref) -> Int { @words[@address_of(object)] }
 
 fn Heap.reference_position(self, object: Ref, field: Size) -> Int {
   if field >= @reference_count(object) { panic("the object has no such reference field") }
@@ -107,9 +163,9 @@ fn Heap.value_position(self, object: Ref, field: Size) -> Int {
 }
 
 fn Heap.ref_to(self, word: Int) -> Ref? {
-  if word == tags.null { none } else { Ref { address: tags.address_of(word) } }
+  if word == tags.null { none } else { Ref { address: tags.address_of(word), turn: @turn } }
 }
 
 fn Heap.word_for(self, target: Ref?) -> Int {
-  if target is some(object) { tags.tagged(object.address, @good_color) } else { tags.null }
+  if target is some(object) { tags.tagged(@address_of(object), @good_color) } else { tags.null }
 }

@@ -73,3 +73,17 @@ test "a removed root isn't mistaken for the one that takes its slot" {
     _ = heap.load_root(removed)
   })
 }
+
+test "a Ref that's kept across a call of the collector is refused" {
+  call = each("step", "start_cycle", "collect")
+  is_target = each(false, true)
+  expect panics((edit heap, object) => {
+    match call {
+      "step" => _ = heap.step(0)
+      "start_cycle" => heap.start_cycle()
+      else => heap.collect()
+    }
+
+    if is_target { _ = heap.add_root(object) } else { heap.set_value(object, 0, 5) }
+  })
+}

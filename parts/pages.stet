@@ -22,18 +22,41 @@ pub fn Region.carve(edit self, size: Size) -> Int? {
   @next - size
 }
 
-pub type Pages { pub readonly count: Size, pub readonly words_each: PageWords, free: List<Int> }
+pub type Pages {
+  pub readonly count: Size,
+  pub readonly words_each: PageWords,
+  free: List<Int>,
+  // The cycle in which each page was put in use, or none if it's free.
+  opened_in: List<Int?>,
+  cycle: Int = 0,
+}
 
 pub fn Pages.new(count: Size, words_each: PageWords) -> Pages {
-  Pages { count, words_each, free: List.filled_by(count, index => count - 1 - index) }
+  free = List.filled_by(count, index => count - 1 - index)
+  Pages { count, words_each, free, opened_in: List.filled(count, none) }
 }
 
 pub fn Pages.free_count(self) -> Size { @free.size }
 
 pub fn Pages.start_of(self, page: Int) -> Int { page * @words_each }
 
+pub fn Pages.begin_cycle(edit self) { @cycle += 1 }
+
+// Whether a page has been in use since before this cycle began, so that marking covers it.
+pub fn Pages.predates_cycle(self, page: Int) -> Bool {
+  @opened_in[page] is some(cycle) and cycle < @cycle
+}
+
 // Puts a free page in use, and returns all of its room.
 pub fn Pages.open(edit self) -> Region {
   page = @free.pop() else panic("a page is opened only when one is free")
+  @opened_in[page] = @cycle
   Region { next: @start_of(page), end: @start_of(page + 1) }
+}
+
+pub fn Pages.release(edit self, page: Int) {
+  require @opened_in[page] is not none
+
+  @opened_in[page] = none
+  @free.push(page)
 }

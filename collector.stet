@@ -1,0 +1,129 @@
+// The collector's cycle, and the slow path of a load.
+//
+// Dispatchers only ever hold and store references of the good color. While marking, every such
+// reference is to an object that's marked or new. That's why a store needs no barrier.
+
+part of healheap
+
+import hint
+
+// Starts a cycle, unless one is under way. This is a pause, which visits each root.
+pub fn Heap.start_cycle(edit self) {
+  @turn += 1
+  if @phase is :idle { @pause_to_start_marking() }
+}
+
+// Does about `budget` words of the collector's work, and returns how many it did. It goes over by
+// less than the work for one object or one page.
+pub fn Heap.step(edit self, budget: Size) -> Int {
+  @turn += 1
+  var work = 0
+  while work < budget {
+    work += match @phase {
+      :idle => break
+      :marking => @scan_next_object()
+      :selecting => @select_next_page()
+    }
+  }
+
+  work
+}
+
+// Collects all that's garbage now, without letting any operation run. Unlike `step`, it takes
+// longer in a larger heap.
+pub fn Heap.collect(edit self) {
+  @finish_cycle()
+  @start_cycle()
+  @finish_cycle()
+}
+
+fn Heap.finish_cycle(edit self) {
+  while @phase is not :idle { _ = @step(@words.size) }
+}
+
+// Returns a word of the good color, to replace one that failed a load's bit test.
+fn Heap.repair(edit self, word: Int) -> Int {
+  hint.no_inline()
+  @totals.repairs += 1
+  address = tags.address_of(word)
+  if @phase is :marking { @mark(address) }
+  tags.tagged(address, @good_color)
+}
+
+fn Heap.set_good_color(edit self, color: Color) {
+  @good_color = color
+  @bad_mask = tags.bad_mask_for(color)
+}
+
+fn Heap.pause_to_start_marking(edit self) {
+  @phase = :marking
+  @set_good_color(if @totals.cycles % 2 == 0 { :marked_even } else { :marked_odd })
+
+  // New objects go on new pages, which this cycle leaves alone. So they needn't be marked.
+  @pages.begin_cycle()
+  @new_objects = Region {}
+  for position in 0..@roots.words.size {
+    word = @roots.words[position]
+    if tags.needs_repair(word, @bad_mask) { @roots.words[position] = @trace(word) }
+  }
+}
+
+// Marks a reference's object, and returns the reference in the good color.
+inline fn Heap.trace(edit self, word: Int) -> Int {
+  address = tags.address_of(word)
+  @mark(address)
+  tags.tagged(address, @good_color)
+}
+
+// This doesn't read the object, so only its first word is marked until it's scanned.
+inline fn Heap.mark(edit self, address: Int) {
+  if bitmap.has(@marks, address) { return }
+  bitmap.set(edit @marks, address)
+  @unscanned.push(address)
+}
+
+// Each of the functions that `step` calls does one piece of work, and returns its size in words.
+fn Heap.scan_next_object(edit self) -> Int {
+  address = @unscanned.pop() else {
+    @phase = :selecting
+    @next_page = 0
+    return 1
+  }
+
+  head = @words[address]
+  bitmap.set_run(edit @marks, address, header.object_size(head))
+  for position in address + 1..address + 1 + header.reference_count(head) {
+    word = @words[position]
+    if tags.needs_repair(word, @bad_mask) { @words[position] = @trace(word) }
+  }
+
+  1 + header.reference_count(head) + header.object_size(head) / bitmap.block_size
+}
+
+// Frees the next page if it's empty, and erases its marks for the next cycle.
+fn Heap.select_next_page(edit self) -> Int {
+  if @next_page == @pages.count {
+    @end_cycle()
+    return 1
+  }
+
+  page = @next_page
+  @next_page += 1
+  if not @pages.predates_cycle(page) { return 1 }
+
+  first = @pages.start_of(page) / bitmap.block_size
+  end = @pages.start_of(page + 1) / bitmap.block_size
+  if bitmap.count(@marks[first..end]) == 0 { @free_page(page) }
+  @marks[first..end].fill(0)
+  end - first
+}
+
+fn Heap.free_page(edit self, page: Int) {
+  @pages.release(page)
+  @totals.pages_freed += 1
+}
+
+fn Heap.end_cycle(edit self) {
+  @phase = :idle
+  @totals.cycles += 1
+}
