@@ -1,0 +1,20 @@
+test "a table sends live words to consecutive addresses" (marks: [u64; 4], destination: u32) {
+  var forwarding = Forwarding(3, 256), next = Int(destination)
+  forwarding.add_table(1, marks, destination)
+  for offset in 0..256 {
+    if ((marks[offset / 64] >> (offset % 64)) & 1) == 0 { continue }
+    expect forwarding.new_address(256 + offset) == next
+    next += 1
+  }
+}
+
+test "a page forwards only while it has a table" {
+  var forwarding = Forwarding(3, 64)
+  forwarding.add_table(1, [u64.max_value()], 1000)
+  expect forwarding.new_address(63) is none and forwarding.new_address(128) is none
+  expect forwarding.new_address(64) == 1000 and forwarding.new_address(127) == 1063
+
+  expect forwarding.release_table()
+  expect forwarding.new_address(64) is none and forwarding.held.is_empty()
+  expect not forwarding.release_table()
+}
