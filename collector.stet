@@ -1,7 +1,8 @@
 // The collector's cycle, and the slow path of a load.
 //
 // Dispatchers only ever hold and store references of the good color. While marking, every such
-// reference is to an object that's marked or new. That's why a store needs no barrier.
+// reference is to an object that's marked or new. While relocating, it's to an object's final copy.
+// That's why a store or a write needs no barrier.
 
 part of healheap
 
@@ -22,7 +23,9 @@ pub fn Heap.step(edit self, budget: Size) -> Int {
     work += match @phase {
       :idle => break
       :marking => @scan_next_object()
+      :releasing => @release_next_table()
       :selecting => @select_next_page()
+      :relocating => @evacuate_next_object()
     }
   }
 
@@ -45,9 +48,27 @@ fn Heap.finish_cycle(edit self) {
 fn Heap.repair(edit self, word: Int) -> Int {
   hint.no_inline()
   @totals.repairs += 1
-  address = tags.address_of(word)
+  var address = tags.address_of(word)
+  if @forwarded(word) is some(new_address) {
+    // In any other phase everything has moved, and a mark would belong to the page's next use.
+    if @phase is :relocating and bitmap.has(@marks, address) {
+      @totals.moved_by_loads += 1
+      _ = @move_object(address)
+    }
+
+    @totals.forwarded_by_loads += 1
+    address = new_address
+  }
+
   if @phase is :marking { @mark(address) }
   tags.tagged(address, @good_color)
+}
+
+// Returns a stale reference's new address, or none if it isn't stale. An emptied page may already
+// hold new objects, and only the color tells their references from those to its old ones.
+inline fn Heap.forwarded(self, word: Int) -> Int? {
+  if not tags.has_color(word, @stale_color) { return none }
+  @forwarding.new_address(tags.address_of(word))
 }
 
 fn Heap.set_good_color(edit self, color: Color) {
@@ -62,6 +83,7 @@ fn Heap.pause_to_start_marking(edit self) {
   // New objects go on new pages, which this cycle leaves alone. So they needn't be marked.
   @pages.begin_cycle()
   @new_objects = Region {}
+  @survivors = Region {}
   for position in 0..@roots.words.size {
     word = @roots.words[position]
     if tags.needs_repair(word, @bad_mask) { @roots.words[position] = @trace(word) }
@@ -70,7 +92,12 @@ fn Heap.pause_to_start_marking(edit self) {
 
 // Marks a reference's object, and returns the reference in the good color.
 inline fn Heap.trace(edit self, word: Int) -> Int {
-  address = tags.address_of(word)
+  var address = tags.address_of(word)
+  if @forwarded(word) is some(new_address) {
+    @totals.forwarded_by_marking += 1
+    address = new_address
+  }
+
   @mark(address)
   tags.tagged(address, @good_color)
 }
@@ -85,8 +112,7 @@ inline fn Heap.mark(edit self, address: Int) {
 // Each of the functions that `step` calls does one piece of work, and returns its size in words.
 fn Heap.scan_next_object(edit self) -> Int {
   address = @unscanned.pop() else {
-    @phase = :selecting
-    @next_page = 0
+    @phase = :releasing
     return 1
   }
 
@@ -100,27 +126,13 @@ fn Heap.scan_next_object(edit self) -> Int {
   1 + header.reference_count(head) + header.object_size(head) / bitmap.block_size
 }
 
-// Frees the next page if it's empty, and erases its marks for the next cycle.
-fn Heap.select_next_page(edit self) -> Int {
-  if @next_page == @pages.count {
-    @end_cycle()
-    return 1
-  }
-
-  page = @next_page
-  @next_page += 1
-  if not @pages.predates_cycle(page) { return 1 }
-
-  first = @pages.start_of(page) / bitmap.block_size
-  end = @pages.start_of(page + 1) / bitmap.block_size
-  if bitmap.count(@marks[first..end]) == 0 { @free_page(page) }
-  @marks[first..end].fill(0)
-  end - first
-}
-
-fn Heap.free_page(edit self, page: Int) {
-  @pages.release(page)
-  @totals.pages_freed += 1
+// Marking has repaired every reachable reference, so nothing needs the last cycle's tables now.
+fn Heap.release_next_table(edit self) -> Int {
+  if @forwarding.release_table() { return @pages.words_each / bitmap.block_size }
+  @phase = :selecting
+  @next_page = 0
+  @survivor_pages = 0
+  1
 }
 
 fn Heap.end_cycle(edit self) {

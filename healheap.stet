@@ -2,9 +2,10 @@
 
 pub module
 
-part collector
+part collector, relocation
 
 import ./parts/bitmap
+import ./parts/forwarding { Forwarding }
 import ./parts/header
 import ./parts/pages { Pages, Region }
 import ./parts/roots { Roots }
@@ -38,17 +39,26 @@ AllocationError is Shown {
   }
 }
 
-pub type Phase = idle | marking | selecting
+// A cycle marks what's live, releases the last cycle's forwarding tables, selects the sparse pages
+// and relocates their objects.
+pub type Phase = idle | marking | releasing | selecting | relocating
 
 // What the collector has done since the heap was made.
 pub data Totals {
   cycles: Int = 0,
   // The loads that failed the bit test, and so rewrote their field or root.
   repairs: Int = 0,
+  // The repairs that found a stale reference, and gave it a new address.
+  forwarded_by_loads: Int = 0,
+  // The stale references that no load had met when the next cycle's marking did.
+  forwarded_by_marking: Int = 0,
+  // The objects that were moved.
+  moved_by_loads: Int = 0,
+  moved_by_steps: Int = 0,
   pages_freed: Int = 0,
 }
 
-pub data Report { phase: Phase, free_pages: Int, totals: Totals }
+pub data Report { phase: Phase, free_pages: Int, tables_held: Int, totals: Totals }
 
 // It's unique because a copy made by accident would be a second copy of every object.
 pub unique type Heap {
@@ -56,7 +66,12 @@ pub unique type Heap {
   pages: Pages,
   roots: Roots = Roots(),
   new_objects: Region = Region {},
+  // The room that's left on the last page that objects were sent to.
+  survivors: Region = Region {},
+  forwarding: Forwarding,
   good_color: Color = :remapped,
+  // The color that references had when the last relocation began. Only those can be stale.
+  stale_color: Color = :marked_odd,
   bad_mask: Int = tags.bad_mask_for(:remapped),
   // Counts the calls of the collector, to tell which Refs have expired.
   turn: Int = 0,
@@ -65,8 +80,12 @@ pub unique type Heap {
   marks: List<u64>,
   // The addresses of the marked objects whose references haven't been followed yet.
   unscanned: List<Int>,
-  // How far selection has got.
+  // How far selection has got, and how many free pages it has taken.
   next_page: Int = 0,
+  survivor_pages: Int = 0,
+  // How far relocation has got through the pages that have tables, and through the next of them.
+  pages_emptied: Int = 0,
+  next_offset: Int = 0,
   totals: Totals = Totals {},
 }
 
@@ -80,13 +99,15 @@ pub fn Heap.new(page_count: PageCount, page_words: PageWords = 4096) -> Heap {
   Heap {
     words: List.filled(word_count, 0),
     pages: Pages(page_count, page_words),
+    forwarding: Forwarding(page_count, page_words),
     marks: List.filled(word_count / bitmap.block_size, u64(0)),
     unscanned,
   }
 }
 
 pub fn Heap.report(self) -> Report {
-  Report { phase: @phase, free_pages: @pages.free_count(), totals: @totals }
+  tables_held = @forwarding.held.size
+  Report { phase: @phase, free_pages: @pages.free_count(), tables_held, totals: @totals }
 }
 
 // Makes an object whose references are empty and whose values are 0. It takes one more word than
@@ -101,7 +122,10 @@ pub fn Heap.allocate(edit self, references: Size, values: Size) -> Ref fails All
 }
 
 fn Heap.find_room(edit self, size: Size) -> Int fails AllocationError {
-  if @pages.free_count() <= reserved_pages { fail :out_of_memory }
+  if @pages.free_count() <= reserved_pages {
+    return @survivors.carve(size) else fail :out_of_memory
+  }
+
   @new_objects = @pages.open()
   @new_objects.carve(size) else panic("an object fits in an empty page")
 }

@@ -1,0 +1,87 @@
+// Choosing the pages to empty, and moving their objects.
+//
+// A page is only chosen once room has been set aside for all that's live in it, so a move can't
+// fail. Its marks are then erased as its objects leave: an object that's still marked hasn't moved.
+
+part of healheap
+
+// Decides what to do with the next page. One that's more than half live stays as it is.
+fn Heap.select_next_page(edit self) -> Int {
+  if @next_page == @pages.count { return @pause_to_start_relocating() }
+  page = @next_page
+  @next_page += 1
+  if not @pages.predates_cycle(page) { return 1 }
+
+  first = @pages.start_of(page) / bitmap.block_size
+  end = @pages.start_of(page + 1) / bitmap.block_size
+  live_words = bitmap.count(@marks[first..end])
+  if live_words == 0 {
+    @free_page(page)
+  } else if live_words <= @pages.words_each / 2 and @set_aside(live_words) is some(destination) {
+    @forwarding.add_table(page, @marks[first..end], destination)
+  } else {
+    @marks[first..end].fill(0)
+  }
+
+  end - first
+}
+
+// Finds room for a page's survivors. It takes at most half of the free pages, rounded up, because
+// dispatchers go on allocating while the objects move.
+fn Heap.set_aside(edit self, size: Size) -> Int? {
+  if @survivors.carve(size) is some(address) { return address }
+  if @survivor_pages >= @pages.free_count() { return none }
+  @survivor_pages += 1
+  @survivors = @pages.open()
+  @survivors.carve(size) else panic("half a page fits in an empty page")
+}
+
+// Roots are repaired as they're loaded, like fields, so this pause only has to change the color.
+fn Heap.pause_to_start_relocating(edit self) -> Int {
+  @phase = :relocating
+  @stale_color = @good_color
+  @set_good_color(:remapped)
+  @pages_emptied = 0
+  @next_offset = 0
+  1
+}
+
+// Moves the next object that no load has moved, or frees its page if there's none left.
+fn Heap.evacuate_next_object(edit self) -> Int {
+  page = @forwarding.held.get(@pages_emptied) else {
+    @end_cycle()
+    return 1
+  }
+
+  if @next_offset == @pages.words_each {
+    @free_page(page)
+    @pages_emptied += 1
+    @next_offset = 0
+    return 1
+  }
+
+  // Whole objects are erased from the marks, so the first word that's left is a header.
+  start = @pages.start_of(page) + @next_offset
+  unmoved = @marks[start / bitmap.block_size]
+  if unmoved == 0 {
+    @next_offset += bitmap.block_size
+    return 1
+  }
+
+  @totals.moved_by_steps += 1
+  @move_object(start + unmoved.trailing_zeros())
+}
+
+// Returns the object's size. Its references are copied as they are, to be repaired later.
+fn Heap.move_object(edit self, from: Int) -> Int {
+  to = @forwarding.new_address(from) else panic("a page that's being emptied has a table")
+  size = header.object_size(@words[from])
+  @words.copy_items(from, to, size)
+  bitmap.clear_run(edit @marks, from, size)
+  size
+}
+
+fn Heap.free_page(edit self, page: Int) {
+  @pages.release(page)
+  @totals.pages_freed += 1
+}
