@@ -17,12 +17,18 @@ fn Heap.select_next_page(edit self) -> Int {
   live_words = bitmap.count(@marks[first..end])
   if live_words == 0 {
     @free_page(page)
-  } else if live_words <= @pages.words_each / 2 and @set_aside(live_words) is some(destination) {
-    @forwarding.add_table(page, @marks[first..end], destination)
-  } else {
-    @marks[first..end].fill(0)
+  } else if live_words <= @pages.words_each / 2 {
+    if @survivors.is_full() and bitmap.first_gap(@marks[first..end]) == live_words {
+      // It's packed already, so other pages' objects can join it. Otherwise a quiet heap would move
+      // its last few objects in every cycle, and always hold a table for them.
+      @survivors = @pages.room_after(page, live_words)
+    } else if @set_aside(live_words) is some(destination) {
+      @forwarding.add_table(page, @marks[first..end], destination)
+      return end - first
+    }
   }
 
+  @marks[first..end].fill(0)
   end - first
 }
 

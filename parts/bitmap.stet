@@ -22,6 +22,12 @@ pub fn clear_run(edit blocks: [u64], start: Size, size: Size) {
 
 pub fn count(blocks: [u64]) -> Int { blocks.sum(block => block.count_ones()) }
 
+// Returns the index of the first bit that isn't set, or the number of bits if they all are.
+pub fn first_gap(blocks: [u64]) -> Int {
+  at = blocks.find_where(block => block != u64.max_value()) else return blocks.size * block_size
+  at * block_size + (~blocks[at]).trailing_zeros()
+}
+
 inline fn each_block_of_run(start: Size, size: Size, visit: fn(Int, u64)) {
   require size > 0
 

@@ -4,7 +4,7 @@ test "a run changes just its own bits, wherever it starts and ends" {
   var ones = [u64(0); 3], zeros = [u64.max_value(); 3]
   set_run(edit ones, start, size)
   clear_run(edit zeros, start, size)
-  expect count(ones) == size
+  expect count(ones) == size and first_gap(zeros) == start
   for index in 0..192 {
     is_in_run = start <= index < start + size
     expect has(ones, index) == is_in_run and has(zeros, index) != is_in_run

@@ -6,6 +6,8 @@ pub type PageWords = Int where 64 <= it <= 1 << 30 and it.is_power_of_two()
 // The unused end of a page, from which objects are carved in order.
 pub data Region { next: Int = 0, end: Int = 0 }
 
+pub fn Region.is_full(self) -> Bool { @next == @end }
+
 // Returns the address of `size` words, if they fit.
 pub fn Region.carve(edit self, size: Size) -> Int? {
   claim (result is not none) == (old @next + size <= old @end)
@@ -51,7 +53,11 @@ pub fn Pages.predates_cycle(self, page: Int) -> Bool {
 pub fn Pages.open(edit self) -> Region {
   page = @free.pop() else panic("a page is opened only when one is free")
   @opened_in[page] = @cycle
-  Region { next: @start_of(page), end: @start_of(page + 1) }
+  @room_after(page, 0)
+}
+
+pub fn Pages.room_after(self, page: Int, used_words: Int) -> Region {
+  Region { next: @start_of(page) + used_words, end: @start_of(page + 1) }
 }
 
 pub fn Pages.release(edit self, page: Int) {

@@ -26,14 +26,14 @@ pub fn numbers(edit heap: Heap, root: Root) -> List<Int> {
   found
 }
 
-// Makes a chain of incidents that are numbered from 1, each followed by `gap` words of garbage.
+// Makes a chain of incidents that are numbered from 1, each after `gap` words of garbage.
 pub fn chain(edit heap: Heap, count: Int, gap: Int = 0) -> Root {
   root = heap.add_root(none)
   for number in reverse 1..=count {
+    if gap > 0 { _ = heap.allocate(0, gap - 1) }
     object = incident(edit heap, number)
     heap.store(object, 0, heap.load_root(root))
     heap.store_root(root, object)
-    if gap > 0 { _ = heap.allocate(0, gap - 1) }
   }
 
   root

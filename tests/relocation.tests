@@ -66,7 +66,8 @@ test "an emptied page is reused at once, and old and new references to it aren't
   while heap.report().free_pages < 2 { _ = heap.step(1) }
 
   // This takes the address that incident 3 had, which incident 2 still refers to.
-  newcomer = heap.add_root(incident(edit heap, 99, size: 64))
+  _ = heap.allocate(0, 55)
+  newcomer = heap.add_root(incident(edit heap, 99))
   expect heap.report().phase == :relocating and heap.report().tables_held == 4
   for _ in 0..each(0..3) { heap.collect() }
   expect numbers(edit heap, root) == [1, 2, 3, 4] and numbers(edit heap, newcomer) == [99]
@@ -84,4 +85,25 @@ test "tables are held until the next marking has repaired the references that no
   step_until(edit heap, :selecting)
   expect heap.report().tables_held == 0
   expect numbers(edit heap, root) == [1, 2, 3, 4] and heap.report().totals.repairs == 0
+}
+
+test "a heap that's been packed moves nothing more, and lets go of its tables" {
+  var heap = Heap(12, page_words: 64)
+  root = chain(edit heap, 10, gap: 24)
+  heap.collect()
+  expect heap.report().tables_held == 5 and heap.report().totals.moved_by_steps == 10
+
+  heap.collect()
+  expect heap.report().tables_held == 0 and heap.report().totals.moved_by_steps == 10
+  fill_with_garbage(edit heap)
+  expect numbers(edit heap, root) == List.filled_by(10, index => index + 1)
+}
+
+test "the room beside the survivors can be allocated when no page can" {
+  var heap = Heap(2, page_words: 64)
+  root = chain(edit heap, 2, gap: each(0, 24))
+  heap.collect()
+  expect heap.allocate(0, 47) succeeds
+  expect heap.allocate(0, 0) fails :out_of_memory
+  expect numbers(edit heap, root) == [1, 2]
 }
