@@ -11,17 +11,17 @@ import hint
 // Starts a cycle, unless one is under way. This is a pause, which visits each root.
 pub fn Heap.start_cycle(edit self) {
   @turn += 1
-  if @phase is :idle { @pause_to_start_marking() }
+  if @phase is :idle { _ = @pause_to_start_marking() }
 }
 
 // Does about `budget` words of the collector's work, and returns how many it did. It goes over by
-// less than the work for one object or one page.
+// at most two pages' worth, or by the roots if it starts a cycle, which it does when one is due.
 pub fn Heap.step(edit self, budget: Size) -> Int {
   @turn += 1
   var work = 0
   while work < budget {
     work += match @phase {
-      :idle => break
+      :idle => if @is_cycle_due { @pause_to_start_marking() } else { break }
       :marking => @scan_next_object()
       :releasing => @release_next_table()
       :selecting => @select_next_page()
@@ -41,7 +41,7 @@ pub fn Heap.collect(edit self) {
 }
 
 fn Heap.finish_cycle(edit self) {
-  while @phase is not :idle { _ = @step(@words.size) }
+  while @phase is not :idle { _ = @step(1) }
 }
 
 // Returns a word of the good color, to replace one that failed a load's bit test.
@@ -76,8 +76,9 @@ fn Heap.set_good_color(edit self, color: Color) {
   @bad_mask = tags.bad_mask_for(color)
 }
 
-fn Heap.pause_to_start_marking(edit self) {
+fn Heap.pause_to_start_marking(edit self) -> Int {
   @phase = :marking
+  @is_cycle_due = false
   @set_good_color(if @totals.cycles % 2 == 0 { :marked_even } else { :marked_odd })
 
   // New objects go on new pages, which this cycle leaves alone. So they needn't be marked.
@@ -88,6 +89,8 @@ fn Heap.pause_to_start_marking(edit self) {
     word = @roots.words[position]
     if tags.needs_repair(word, @bad_mask) { @roots.words[position] = @trace(word) }
   }
+
+  1 + @roots.words.size
 }
 
 // Marks a reference's object, and returns the reference in the good color.
@@ -138,4 +141,5 @@ fn Heap.release_next_table(edit self) -> Int {
 fn Heap.end_cycle(edit self) {
   @phase = :idle
   @totals.cycles += 1
+  @due_at_free_pages = @pages.free_count() / 2
 }

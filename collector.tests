@@ -126,6 +126,8 @@ fn Heap.duplicate(self) -> Heap {
     bad_mask: @bad_mask,
     turn: @turn,
     phase: @phase,
+    due_at_free_pages: @due_at_free_pages,
+    is_cycle_due: @is_cycle_due,
     marks: @marks,
     unscanned: @unscanned,
     next_page: @next_page,

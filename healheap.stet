@@ -76,6 +76,9 @@ pub unique type Heap {
   // Counts the calls of the collector, to tell which Refs have expired.
   turn: Int = 0,
   phase: Phase = :idle,
+  // The next cycle is due once half of the pages that the last one left free have been taken.
+  due_at_free_pages: Int,
+  is_cycle_due: Bool = false,
   // Has a bit for each word, which marking sets if the word is part of a live object.
   marks: List<u64>,
   // The addresses of the marked objects whose references haven't been followed yet.
@@ -100,6 +103,7 @@ pub fn Heap.new(page_count: PageCount, page_words: PageWords = 4096) -> Heap {
     words: List.filled(word_count, 0),
     pages: Pages(page_count, page_words),
     forwarding: Forwarding(page_count, page_words),
+    due_at_free_pages: page_count / 2,
     marks: List.filled(word_count / bitmap.block_size, u64(0)),
     unscanned,
   }
@@ -111,7 +115,7 @@ pub fn Heap.report(self) -> Report {
 }
 
 // Makes an object whose references are empty and whose values are 0. It takes one more word than
-// it has fields.
+// it has fields. It never runs the collector, so Refs stay good, and a full heap is a failure.
 pub fn Heap.allocate(edit self, references: Size, values: Size) -> Ref fails AllocationError {
   size = 1 + references + values
   if size > @pages.words_each { fail :larger_than_a_page }
@@ -123,10 +127,13 @@ pub fn Heap.allocate(edit self, references: Size, values: Size) -> Ref fails All
 
 fn Heap.find_room(edit self, size: Size) -> Int fails AllocationError {
   if @pages.free_count() <= reserved_pages {
-    return @survivors.carve(size) else fail :out_of_memory
+    if @survivors.carve(size) is some(address) { return address }
+    @is_cycle_due = true
+    fail :out_of_memory
   }
 
   @new_objects = @pages.open()
+  if @phase is :idle and @pages.free_count() <= @due_at_free_pages { @is_cycle_due = true }
   @new_objects.carve(size) else panic("an object fits in an empty page")
 }
 

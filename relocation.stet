@@ -36,7 +36,12 @@ fn Heap.select_next_page(edit self) -> Int {
 // dispatchers go on allocating while the objects move.
 fn Heap.set_aside(edit self, size: Size) -> Int? {
   if @survivors.carve(size) is some(address) { return address }
-  if @survivor_pages >= @pages.free_count() { return none }
+  if @survivor_pages >= @pages.free_count() {
+    // The pages that this cycle frees will let the next one take more.
+    @is_cycle_due = true
+    return none
+  }
+
   @survivor_pages += 1
   @survivors = @pages.open()
   @survivors.carve(size) else panic("half a page fits in an empty page")
