@@ -6,7 +6,8 @@
 
 part of healheap
 
-import hint
+// Marking mostly waits for memory, so it asks for each object this many turns ahead.
+const prefetch_distance = 8
 
 // Starts a cycle, unless one is under way. This is a pause, which visits each root.
 pub fn Heap.start_cycle(edit self) {
@@ -119,6 +120,7 @@ fn Heap.scan_next_object(edit self) -> Int {
     return 1
   }
 
+  if @unscanned.get(@unscanned.size - prefetch_distance) is some(soon) { @words.prefetch(soon) }
   head = @words[address]
   bitmap.set_run(edit @marks, address, header.object_size(head))
   for position in address + 1..address + 1 + header.reference_count(head) {

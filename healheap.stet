@@ -4,6 +4,7 @@ pub module
 
 part collector, relocation
 
+import hint
 import ./parts/bitmap
 import ./parts/forwarding { Forwarding }
 import ./parts/header
@@ -140,8 +141,13 @@ fn Heap.find_room(edit self, size: Size) -> Int fails AllocationError {
 // Returns the object that a reference field refers to, or none if it's empty.
 pub fn Heap.load(edit self, object: Ref, field: Size) -> Ref? {
   position = @reference_position(object, field)
-  if tags.needs_repair(@words[position], @bad_mask) { @words[position] = @repair(@words[position]) }
-  @ref_to(@words[position])
+  var word = @words[position]
+  if tags.needs_repair(word, @bad_mask) {
+    word = @repair(word)
+    @words[position] = word
+  }
+
+  @ref_to(word)
 }
 
 pub fn Heap.store(edit self, object: Ref, field: Size, target: Ref?) {
@@ -162,9 +168,13 @@ pub fn Heap.add_root(edit self, target: Ref?) -> Root { @roots.add(@word_for(tar
 
 pub fn Heap.load_root(edit self, root: Root) -> Ref? {
   position = @roots.position_of(root)
-  word = @roots.words[position]
-  if tags.needs_repair(word, @bad_mask) { @roots.words[position] = @repair(word) }
-  @ref_to(@roots.words[position])
+  var word = @roots.words[position]
+  if tags.needs_repair(word, @bad_mask) {
+    word = @repair(word)
+    @roots.words[position] = word
+  }
+
+  @ref_to(word)
 }
 
 pub fn Heap.store_root(edit self, root: Root, target: Ref?) {
