@@ -100,12 +100,17 @@ pub fn Heap.new(page_count: PageCount, page_words: PageWords = 4096) -> Heap {
   // Growing this list in a step would copy it, which takes longer in a larger heap.
   var unscanned = List<Int>()
   unscanned.reserve(word_count)
+
+  // The system maps a list of zeros as it's first used, which would make the first pauses wait for
+  // it at every root. Filling it with something else first pays for that now.
+  var marks = List.filled(word_count / bitmap.block_size, u64(1))
+  marks.fill(0)
   Heap {
     words: List.filled(word_count, 0),
     pages: Pages(page_count, page_words),
     forwarding: Forwarding(page_count, page_words),
     due_at_free_pages: page_count / 2,
-    marks: List.filled(word_count / bitmap.block_size, u64(0)),
+    marks,
     unscanned,
   }
 }
