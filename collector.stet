@@ -78,6 +78,9 @@ fn Heap.set_good_color(edit self, color: Color) {
 }
 
 fn Heap.pause_to_start_marking(edit self) -> Int {
+  claim @words == old @words
+  claim cost.steps() <= 4 * (1 + old @roots.words.size)
+
   @phase = :marking
   @is_cycle_due = false
   @set_good_color(if @totals.cycles % 2 == 0 { :marked_even } else { :marked_odd })

@@ -4,6 +4,7 @@ pub module
 
 part collector, relocation
 
+import cost
 import hint
 import ./parts/bitmap
 import ./parts/forwarding { Forwarding }
@@ -92,6 +93,7 @@ pub unique type Heap {
   next_offset: Int = 0,
   totals: Totals = Totals {},
 }
+  claim @bad_mask == tags.bad_mask_for(@good_color)
 
 // Makes an empty heap of `page_count * page_words` words, of 8 bytes each.
 pub fn Heap.new(page_count: PageCount, page_words: PageWords = 4096) -> Heap {
@@ -145,6 +147,11 @@ fn Heap.find_room(edit self, size: Size) -> Int fails AllocationError {
 
 // Returns the object that a reference field refers to, or none if it's empty.
 pub fn Heap.load(edit self, object: Ref, field: Size) -> Ref? {
+  // Afterward the field passes the bit test. If it did before, the load changes nothing.
+  spec at = object.address + 1 + field
+  claim not tags.needs_repair(@words[at], @bad_mask)
+  claim if not tags.needs_repair(old @words[at], old @bad_mask) { identical(self, old self) }
+
   position = @reference_position(object, field)
   var word = @words[position]
   if tags.needs_repair(word, @bad_mask) {
@@ -162,6 +169,12 @@ pub fn Heap.store(edit self, object: Ref, field: Size, target: Ref?) {
 pub fn Heap.value(self, object: Ref, field: Size) -> Int { @words[@value_position(object, field)] }
 
 pub fn Heap.set_value(edit self, object: Ref, field: Size, value: Int) {
+  // The value reads back, and no other word changes.
+  claim @value(object, field) == value
+  claim every at in 0..@words.size {
+    at == @value_position(object, field) or @words[at] == (old @words)[at]
+  }
+
   @words[@value_position(object, field)] = value
 }
 

@@ -49,6 +49,9 @@ fn Heap.set_aside(edit self, size: Size) -> Int? {
 
 // Roots are repaired as they're loaded, like fields, so this pause only has to change the color.
 fn Heap.pause_to_start_relocating(edit self) -> Int {
+  claim @words == old @words
+  claim cost.steps() <= 1
+
   @phase = :relocating
   @stale_color = @good_color
   @set_good_color(:remapped)
@@ -85,6 +88,12 @@ fn Heap.evacuate_next_object(edit self) -> Int {
 
 // Returns the object's size. Its references are copied as they are, to be repaired later.
 fn Heap.move_object(edit self, from: Int) -> Int {
+  // The new copy has every word of the old one, and nothing else in the heap changes.
+  claim result == header.object_size(old @words[from])
+  claim @forwarding.new_address(from) is some(start) and every at in 0..@words.size {
+    @words[at] == (old @words)[if start <= at < start + result { from + at - start } else { at }]
+  }
+
   to = @forwarding.new_address(from) else panic("a page that's being emptied has a table")
   size = header.object_size(@words[from])
   @words.copy_items(from, to, size)
