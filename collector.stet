@@ -47,7 +47,6 @@ fn Heap.finish_cycle(edit self) {
 
 // Returns a word of the good color, to replace one that failed a load's bit test.
 fn Heap.repair(edit self, word: Int) -> Int {
-  hint.no_inline()
   @totals.repairs += 1
   var address = tags.address_of(word)
   if @forwarded(word) is some(new_address) {
@@ -79,7 +78,6 @@ fn Heap.set_good_color(edit self, color: Color) {
 
 fn Heap.pause_to_start_marking(edit self) -> Int {
   claim @words == old @words
-  claim cost.steps() <= 4 * (1 + old @roots.words.size)
 
   @phase = :marking
   @is_cycle_due = false

@@ -4,8 +4,6 @@ pub module
 
 part collector, relocation
 
-import cost
-import hint
 import ./parts/bitmap
 import ./parts/forwarding { Forwarding }
 import ./parts/header

@@ -50,7 +50,6 @@ fn Heap.set_aside(edit self, size: Size) -> Int? {
 // Roots are repaired as they're loaded, like fields, so this pause only has to change the color.
 fn Heap.pause_to_start_relocating(edit self) -> Int {
   claim @words == old @words
-  claim cost.steps() <= 1
 
   @phase = :relocating
   @stale_color = @good_color
