@@ -134,7 +134,7 @@ fn Heap.scan_next_object(edit self) -> Int {
 
 // Marking has repaired every reachable reference, so nothing needs the last cycle's tables now.
 fn Heap.release_next_table(edit self) -> Int {
-  if @forwarding.release_table() { return @pages.words_each / bitmap.block_size }
+  if @forwarding.release_table() { return 1 }
   @phase = :selecting
   @next_page = 0
   @survivor_pages = 0
