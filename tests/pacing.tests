@@ -12,6 +12,18 @@ test "a step starts a cycle once half of the free pages are gone, and not before
   expect heap.step(1) > 0 and heap.report().phase == :marking
 }
 
+test "the next cycle is due at half of the pages that the last one left free" {
+  var heap = Heap(16, page_words: 64)
+  _ = chain(edit heap, 64)
+  heap.collect()
+  for _ in 0..4 {
+    expect heap.step(100) == 0
+    _ = incident(edit heap, 0, size: 64)
+  }
+
+  expect heap.report().free_pages == 4 and heap.step(1) > 0
+}
+
 test "steps alone get a full heap going again, and then go quiet" {
   var heap = Heap(40, page_words: 64)
   root = chain(edit heap, 78, gap: 24)
