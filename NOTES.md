@@ -18,3 +18,17 @@
 6. A load always succeeds, even in a full heap. It repairs a stale field, so that the next load of
    it is one bit test.
 7. Garbage doesn't crowd out new incidents: empty and sparse pages come back.
+
+## Other rules
+- One free page is always kept back from allocation, for the collector to move objects to.
+- A cycle is due once half of the pages that the last one left free are taken, after an allocation
+  fails for lack of room, or if the last one had no room for some sparse page's objects.
+- A cycle takes at most half of the free pages, rounded up, for the objects that it moves.
+- A page that's more than half live is never moved, and its gaps aren't reused. A sparse one may stay
+  too, if its objects are already packed at its start.
+- Starting a cycle closes the pages that were being filled. So in a nearly full heap, an allocation
+  can fail that would have fit before the cycle.
+- An object that's made during a cycle, or dropped after it was marked, is freed by the next one.
+- A quiet heap keeps its last forwarding tables until another cycle is started.
+- `repairs` counts every load that rewrote its field or root, even if only the color changed.
+  `forwarded_by_loads` counts those that changed the address too.

@@ -1,2 +1,102 @@
 # healheap
-A relocating garbage collector for a simulated heap, as SPEC.md describes.
+A relocating garbage collector for a simulated heap, for programs that can't freeze while their
+records are tidied. You call `step` between your operations, and it empties sparse pages a little at
+a time. Three bits of each reference say whether it might be stale. A load tests them once, and if
+they're out of date, it finds or moves the object and repairs the field.
+
+Add it with `stet add DIR local/healheap`, where DIR is this folder.
+
+```stet
+import local/healheap { Heap }
+
+fn main() {
+  var heap = Heap(page_count: 8, page_words: 256)
+  desk = heap.add_root(heap.allocate(references: 1, values: 1))
+
+  for _ in 0..10_000 {
+    // One operation: replace the incident's note, and count the call.
+    note = heap.allocate(references: 0, values: 6)
+    incident = heap.load_root(desk) else panic("the desk has an incident")
+    heap.store(incident, 0, note)
+    heap.set_value(incident, 0, heap.value(incident, 0) + 1)
+
+    // The Refs `note` and `incident` expire here. The root doesn't.
+    _ = heap.step(budget: 56)
+  }
+
+  incident = heap.load_root(desk) else panic("the desk has an incident")
+  report = heap.report()
+  Console.print("{heap.value(incident, 0)} calls, {report.totals.repairs} repairs")
+  Console.print("forwarding tables held: {report.tables_held}")
+}
+```
+
+demo/main.stet has three dispatchers, and prints each phase of the collector. Build it with
+`stet build demo/main.stet -o tmp/demo`, and run `tmp/demo`.
+
+## Calls
+| Call | What it does |
+|-|-|
+| `Heap(page_count, page_words = 4096)` | Makes a heap of at least 2 pages. A word is 8 bytes, and `page_words` is a power of two from 64 to 2^30. |
+| `allocate(references, values)` | Returns a `Ref` to a blank object, which takes a word for each field and one more. Fails with `:out_of_memory` or `:larger_than_a_page`. |
+| `load`, `store` | Read and write a reference field, which may be empty. |
+| `value`, `set_value` | Read and write an Int field. |
+| `reference_count`, `value_count` | Say how many fields an object has. |
+| `add_root`, `load_root`, `store_root`, `remove_root` | Hold a reference outside the heap, for as long as you like. |
+| `step(budget)` | Does about `budget` words of work, and returns how many. It starts a cycle when one is due. |
+| `start_cycle()` | Starts a cycle early, as you might in a quiet spell. |
+| `collect()` | Runs a whole cycle at once. This one does take longer in a larger heap. |
+| `report()` | Gives the phase, the free pages, the forwarding tables still held, and totals of repairs and moves. |
+
+- **A `Ref` lasts until the next `step`, `start_cycle` or `collect`.** Keep a `Root` between
+  operations. Use both only with the heap that they came from, since nothing checks that.
+- **Allocation never waits for the collector.** A budget of 8 for each word that you allocate kept up
+  with a heap that's a third live. After `:out_of_memory`, keep stepping or call `collect`. One
+  `collect` makes room for any object if what's live fits in half of `page_count - 2` pages.
+- **Threads share a heap behind a lock,** one operation at a time, as in tests/dispatchers.tests.
+
+## How a cycle goes
+1. **Marking.** A pause changes the good color and marks from the roots. Steps and loads mark the
+   rest, and repair the stale references that the last cycle left.
+2. **Releasing.** Nothing reachable is stale now, so the last cycle's forwarding tables go.
+3. **Selecting.** Empty pages are freed. One that's at most half live gets a forwarding table, and
+   room is set aside for its objects, so that a load can always move one.
+4. **Relocating.** A second pause only changes the color. Each object is moved by a step or by the
+   first load that meets it. An emptied page can be reused at once, while its table stays.
+
+## Speed
+bench/main.stet replaces incidents at random in a heap that's a quarter live, with steps of 1,000
+words and one root. Build it like the demo, and give it heap sizes in MiB. On a shared Xeon core:
+
+| Heap | Incidents | Longest step with a pause | Median step | 99.9% of steps | Longest step |
+|-|-:|-:|-:|-:|-:|
+| 16 MiB | 65,536 | 38 us | 14 us | 48 us | 90 us |
+| 256 MiB | 1,048,576 | 58 us | 18 us | 63 us | 153 us |
+| 4 GiB | 16,777,216 | 149 us | 21 us | 85 us | 503 us |
+
+The budget is the same in each row, but a larger heap misses the cache more. A load that needs no
+repair takes about 4 ns. Marks and tables add 5% to the heap's memory. The marking stack reserves as
+much address space as the heap, and uses a word for each object that's waiting to be scanned.
+
+## What's proved
+- A tagged reference keeps its address, and passes the bit test exactly when it has the good color.
+  An empty one always passes.
+- After `load`, the field passes the bit test. If it already did, the load changes nothing.
+- Neither pause changes any word of the heap.
+- A move copies every word of the object to the address in its table, and changes no other word of
+  the heap. That the address is the object's alone is only tested.
+- A value that's been set reads back, and setting it changes no other word of the heap.
+
+## What's only tested
+- That dispatchers see one copy, no write is lost, nothing reachable is freed, and a table outlasts
+  the references that need it. Random operations and steps run beside a model in which nothing moves,
+  and everything reachable is compared after each one. Another test races three dispatchers and a
+  collector.
+- That a pause's work depends only on the number of roots, and that a step otherwise goes over its
+  budget by at most two pages' worth, whatever the heap's size. That's work as `step` counts it, and
+  the benchmark gives the times.
+- That loads succeed in a full heap, that garbage comes back, and that the reports count correctly.
+
+## What's checked at run time
+An expired `Ref`, a removed `Root`, a field past an object's end and a heap size that's out of range
+are a caller's mistakes, and panic.

@@ -33,8 +33,8 @@ pub fn Heap.step(edit self, budget: Size) -> Int {
   work
 }
 
-// Collects all that's garbage now, without letting any operation run. Unlike `step`, it takes
-// longer in a larger heap.
+// Finishes any cycle that's under way, and then runs a whole new one, which sees all that's garbage
+// now. Unlike `step`, it takes longer in a larger heap.
 pub fn Heap.collect(edit self) {
   @finish_cycle()
   @start_cycle()
