@@ -1,0 +1,181 @@
+// Makes the same calls on the real heap and the plain one, and compares everything that they
+// return.
+
+import healheap { Heap, Ref, Root, Totals }
+import random
+import ./plain
+
+// One object, as each heap refers to it.
+data Both { tuned: Ref, plain: plain.Ref }
+
+type Twins { tuned: Heap, plain: plain.Heap, roots: List<Root> = [], rng: random.Rng }
+
+fn Twins.new(seed: Int, page_count: Int, page_words: Int, root_count: Int) -> Twins {
+  var twins = Twins {
+    tuned: Heap(page_count, page_words),
+    plain: plain.Heap(page_count, page_words),
+    rng: random.new(seed),
+  }
+
+  for _ in 0..root_count {
+    root = twins.tuned.add_root(none)
+    expect twins.plain.add_root(none) == root
+    twins.roots.push(root)
+  }
+
+  twins
+}
+
+fn both(tuned: Ref?, plain_ref: plain.Ref?) -> Both? {
+  expect (tuned is none) == (plain_ref is none)
+  Both { tuned: try tuned, plain: try plain_ref }
+}
+
+fn Twins.allocate(edit self, references: Int, values: Int) -> Both? {
+  tuned: Ref? = @tuned.allocate(references, values) catch :out_of_memory { none }
+  plain_ref: plain.Ref? = @plain.allocate(references, values) catch :out_of_memory { none }
+  object = try both(tuned, plain_ref)
+  for field in 0..values by 2 { @write(object, field) }
+  object
+}
+
+fn Twins.write(edit self, object: Both, field: Int) {
+  value = Int.wrap(@rng.next())
+  @tuned.set_value(object.tuned, field, value)
+  @plain.set_value(object.plain, field, value)
+}
+
+fn Twins.read(self, object: Both) {
+  expect @tuned.reference_count(object.tuned) == @plain.reference_count(object.plain)
+  expect @tuned.value_count(object.tuned) == @plain.value_count(object.plain)
+  for field in 0..@plain.value_count(object.plain) {
+    expect @tuned.value(object.tuned, field) == @plain.value(object.plain, field)
+  }
+}
+
+fn Twins.load(edit self, object: Both, field: Int) -> Both? {
+  both(@tuned.load(object.tuned, field), @plain.load(object.plain, field))
+}
+
+fn Twins.store(edit self, object: Both, field: Int, target: Both?) {
+  @tuned.store(object.tuned, field, target?.tuned)
+  @plain.store(object.plain, field, target?.plain)
+}
+
+fn Twins.load_root(edit self, at: Int) -> Both? {
+  both(@tuned.load_root(@roots[at]), @plain.load_root(@roots[at]))
+}
+
+fn Twins.store_root(edit self, at: Int, target: Both?) {
+  @tuned.store_root(@roots[at], target?.tuned)
+  @plain.store_root(@roots[at], target?.plain)
+}
+
+fn Twins.step(edit self, budget: Int) {
+  expect @tuned.step(budget) == @plain.step(budget)
+  expect @tuned.report() == @plain.report()
+}
+
+fn Twins.any_field(edit self, object: Both) -> Int? {
+  count = @plain.reference_count(object.plain)
+  if count == 0 { none } else { @rng.below(count) }
+}
+
+fn Twins.wander(edit self) -> Both? {
+  var here = try @load_root(@rng.below(@roots.size))
+  for _ in 0..@rng.below(8) { here = @load(here, @any_field(here) else break) else break }
+
+  @read(here)
+  here
+}
+
+fn Twins.link(edit self, target: Both?) {
+  if @rng.below(30) > 0 and @wander() is some(from) and @any_field(from) is some(field) {
+    @store(from, field, target)
+  } else {
+    @store_root(@rng.below(@roots.size), target)
+  }
+}
+
+fn Twins.act_at_random(edit self, page_words: Int) {
+  match @rng.below(200) {
+    0..=79 => {
+      fields = @rng.below(if @rng.below(8) == 0 { page_words } else { 10 })
+      references = @rng.below(fields + 1)
+      @link(@allocate(references, fields - references))
+    }
+    80..=109 => @link(@wander())
+    110..=129 => if @wander() is some(first) and @wander() is some(second) {
+      expect (first.tuned == second.tuned) == (first.plain == second.plain)
+      if @plain.value_count(first.plain) > 0 { @write(first, 0) }
+    }
+    130..=134 => {
+      @tuned.start_cycle()
+      @plain.start_cycle()
+    }
+    135 => {
+      @tuned.collect()
+      @plain.collect()
+    }
+    else => @step(@rng.below(1 << @rng.below(9)))
+  }
+
+  expect @tuned.report() == @plain.report()
+}
+
+type FewPages = Int where 2 <= it <= 40
+type Doublings = Int where 0 <= it <= 4
+
+test "random calls get the plain heap's answers" (seed: Int, pages: FewPages, wider: Doublings) {
+  set_time_limit(120s)
+  var twins = Twins(seed, pages, 64 << wider, root_count: 6)
+  for _ in 0..1500 { twins.act_at_random(64 << wider) }
+}
+
+// One operation of the benchmark's day. The roots are the index's shelves, and then one desk.
+fn Twins.dispatch(edit self) {
+  desk = @roots.size - 1
+  shelf = @load_root(@rng.below(desk)) else panic("each root has a shelf")
+  field = @any_field(shelf) else panic("a shelf has fields")
+  kind = @rng.below(100)
+  if kind < 5 or @load(shelf, field) is none { return @store(shelf, field, @allocate(3, 10)) }
+
+  incident = @load(shelf, field) else panic("the field isn't empty")
+  var next = @load(incident, 1)
+  if kind < 30 {
+    note = @allocate(1, @rng.between(4, 30)) else return
+    @store(note, 0, next)
+    return @store(incident, 1, note)
+  }
+
+  @read(incident)
+  while next is some(note) {
+    @read(note)
+    next = @load(note, 0)
+  }
+
+  @store_root(desk, incident)
+}
+
+fn compare_day(seed: Int, shelves: Int, shelf_size: Int, page_words: Int) -> Totals {
+  incidents = shelves * shelf_size
+  var twins = Twins(seed, 330 * incidents / page_words, page_words, root_count: shelves + 1)
+  for shelf in 0..shelves { twins.store_root(shelf, twins.allocate(shelf_size, 0)) }
+  for _ in 0..80 * incidents {
+    twins.dispatch()
+    twins.step(48)
+  }
+
+  twins.tuned.report().totals
+}
+
+test "small days get the plain heap's answers" (seed: Int) {
+  set_time_limit(120s)
+  expect compare_day(seed, shelves: 2, shelf_size: 40, page_words: 256).cycles > 2
+}
+
+test "a day with the benchmark's shelves and pages gets the plain heap's answers" {
+  set_time_limit(120s)
+  totals = compare_day(seed: 1, shelves: 2, shelf_size: 1024, page_words: 4096)
+  expect totals.moved_by_loads > 100 and totals.forwarded_by_marking > 100
+}

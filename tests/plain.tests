@@ -1,0 +1,405 @@
+// The heap as it was before it was tuned. comparison.tests checks that the real one gives the same
+// answers, down to each step's work and each count in a report. To change a rule, change both.
+
+import healheap { AllocationError, Phase, Report, Totals }
+import ../parts/bitmap { BitIndex }
+import ../parts/header
+import ../parts/pages { PageWords, Pages, Region }
+import ../parts/roots { Root, Roots }
+
+const reserved_pages = 1
+
+table Color   | bit: Int {
+  marked_even | 0b001
+  marked_odd  | 0b010
+  remapped    | 0b100
+}
+
+fn tagged(address: Int, color: Color) -> Int { (address << 3) | color.bit }
+
+fn untagged(word: Int) -> Int { word >> 3 }
+
+fn Heap.needs_repair(self, word: Int) -> Bool { (word & 0b111 & ~@good_color.bit) != 0 }
+
+pub type Ref { address: Int, turn: Int }
+
+Ref is Equal
+
+pub unique type Heap {
+  words: List<Int>,
+  pages: Pages,
+  roots: Roots = Roots(),
+  new_objects: Region = Region {},
+  survivors: Region = Region {},
+  forwarding: Forwarding,
+  good_color: Color = :remapped,
+  stale_color: Color = :marked_odd,
+  turn: Int = 0,
+  phase: Phase = :idle,
+  due_at_free_pages: Int,
+  is_cycle_due: Bool = false,
+  marks: List<u64>,
+  unscanned: List<Int> = [],
+  next_page: Int = 0,
+  survivor_pages: Int = 0,
+  pages_emptied: Int = 0,
+  next_offset: Int = 0,
+  totals: Totals = Totals {},
+}
+
+pub fn Heap.new(page_count: Size, page_words: PageWords = 4096) -> Heap {
+  word_count = page_count * page_words
+
+  Heap {
+    words: List.filled(word_count, 0),
+    pages: Pages(page_count, page_words),
+    forwarding: Forwarding(page_count, page_words),
+    due_at_free_pages: page_count / 2,
+    marks: List.filled(word_count / bitmap.block_size, u64(0)),
+  }
+}
+
+pub fn Heap.report(self) -> Report {
+  tables_held = @forwarding.held.size
+  Report { phase: @phase, free_pages: @pages.free_count(), tables_held, totals: @totals }
+}
+
+pub fn Heap.allocate(edit self, references: Size, values: Size) -> Ref fails AllocationError {
+  size = 1 + references + values
+  if size > @pages.words_each { fail :larger_than_a_page }
+  address = @new_objects.carve(size) else @find_room(size)
+  @words[address] = header.pack(references, size)
+  @words[address + 1..address + size].fill(0)
+  Ref { address, turn: @turn }
+}
+
+fn Heap.find_room(edit self, size: Size) -> Int fails AllocationError {
+  if @pages.free_count() <= reserved_pages {
+    if @survivors.carve(size) is some(address) { return address }
+    @is_cycle_due = true
+    fail :out_of_memory
+  }
+
+  @new_objects = @pages.open()
+  if @phase is :idle and @pages.free_count() <= @due_at_free_pages { @is_cycle_due = true }
+  @new_objects.carve(size) else panic("an object fits in an empty page")
+}
+
+pub fn Heap.load(edit self, object: Ref, field: Size) -> Ref? {
+  position = @reference_position(object, field)
+  var word = @words[position]
+  if @needs_repair(word) {
+    word = @repair(word)
+    @words[position] = word
+  }
+
+  @ref_to(word)
+}
+
+pub fn Heap.store(edit self, object: Ref, field: Size, target: Ref?) {
+  @words[@reference_position(object, field)] = @word_for(target)
+}
+
+pub fn Heap.value(self, object: Ref, field: Size) -> Int { @words[@value_position(object, field)] }
+
+pub fn Heap.set_value(edit self, object: Ref, field: Size, value: Int) {
+  @words[@value_position(object, field)] = value
+}
+
+pub fn Heap.reference_count(self, object: Ref) -> Int { header.reference_count(@header_of(object)) }
+
+pub fn Heap.value_count(self, object: Ref) -> Int { header.value_count(@header_of(object)) }
+
+pub fn Heap.add_root(edit self, target: Ref?) -> Root { @roots.add(@word_for(target)) }
+
+pub fn Heap.load_root(edit self, root: Root) -> Ref? {
+  position = @roots.position_of(root)
+  var word = @roots.words[position]
+  if @needs_repair(word) {
+    word = @repair(word)
+    @roots.words[position] = word
+  }
+
+  @ref_to(word)
+}
+
+pub fn Heap.store_root(edit self, root: Root, target: Ref?) {
+  @roots.words[@roots.position_of(root)] = @word_for(target)
+}
+
+pub fn Heap.remove_root(edit self, root: Root) { @roots.remove(root) }
+
+fn Heap.address_of(self, object: Ref) -> Int {
+  if object.turn != @turn {
+    panic("the Ref has expired, since the collector has been called")
+  }
+
+  object.address
+}
+
+fn Heap.header_of(self, object: Ref) -> Int { @words[@address_of(object)] }
+
+fn Heap.reference_position(self, object: Ref, field: Size) -> Int {
+  if field >= @reference_count(object) { panic("the object has no such reference field") }
+  object.address + 1 + field
+}
+
+fn Heap.value_position(self, object: Ref, field: Size) -> Int {
+  if field >= @value_count(object) { panic("the object has no such value field") }
+  object.address + 1 + @reference_count(object) + field
+}
+
+fn Heap.ref_to(self, word: Int) -> Ref? {
+  if word == 0 { none } else { Ref { address: untagged(word), turn: @turn } }
+}
+
+fn Heap.word_for(self, target: Ref?) -> Int {
+  if target is some(object) { tagged(@address_of(object), @good_color) } else { 0 }
+}
+
+pub fn Heap.start_cycle(edit self) {
+  @turn += 1
+  if @phase is :idle { _ = @pause_to_start_marking() }
+}
+
+pub fn Heap.step(edit self, budget: Size) -> Int {
+  @turn += 1
+  var work = 0
+  while work < budget {
+    work += match @phase {
+      :idle => if @is_cycle_due { @pause_to_start_marking() } else { break }
+      :marking => @scan_next_object()
+      :releasing => @release_next_table()
+      :selecting => @select_next_page()
+      :relocating => @evacuate_next_object()
+    }
+  }
+
+  work
+}
+
+pub fn Heap.collect(edit self) {
+  @finish_cycle()
+  @start_cycle()
+  @finish_cycle()
+}
+
+fn Heap.finish_cycle(edit self) {
+  while @phase is not :idle { _ = @step(1) }
+}
+
+fn Heap.repair(edit self, word: Int) -> Int {
+  @totals.repairs += 1
+  var address = untagged(word)
+  if @forwarded(word) is some(new_address) {
+    if @phase is :relocating and bitmap.has(@marks, address) {
+      @totals.moved_by_loads += 1
+      _ = @move_object(address)
+    }
+
+    @totals.forwarded_by_loads += 1
+    address = new_address
+  }
+
+  if @phase is :marking { @mark(address) }
+  tagged(address, @good_color)
+}
+
+fn Heap.forwarded(self, word: Int) -> Int? {
+  if (word & @stale_color.bit) == 0 { return none }
+  @forwarding.new_address(untagged(word))
+}
+
+fn Heap.pause_to_start_marking(edit self) -> Int {
+  @phase = :marking
+  @is_cycle_due = false
+  @good_color = if @totals.cycles % 2 == 0 { :marked_even } else { :marked_odd }
+
+  @pages.begin_cycle()
+  @new_objects = Region {}
+  @survivors = Region {}
+  for position in 0..@roots.words.size {
+    word = @roots.words[position]
+    if @needs_repair(word) { @roots.words[position] = @trace(word) }
+  }
+
+  1 + @roots.words.size
+}
+
+fn Heap.trace(edit self, word: Int) -> Int {
+  var address = untagged(word)
+  if @forwarded(word) is some(new_address) {
+    @totals.forwarded_by_marking += 1
+    address = new_address
+  }
+
+  @mark(address)
+  tagged(address, @good_color)
+}
+
+fn Heap.mark(edit self, address: Int) {
+  if bitmap.has(@marks, address) { return }
+  bitmap.set(edit @marks, address)
+  @unscanned.push(address)
+}
+
+fn Heap.scan_next_object(edit self) -> Int {
+  address = @unscanned.pop() else {
+    @phase = :releasing
+    return 1
+  }
+
+  head = @words[address]
+  bitmap.set_run(edit @marks, address, header.object_size(head))
+  for position in address + 1..address + 1 + header.reference_count(head) {
+    word = @words[position]
+    if @needs_repair(word) { @words[position] = @trace(word) }
+  }
+
+  1 + header.reference_count(head) + header.object_size(head) / bitmap.block_size
+}
+
+fn Heap.release_next_table(edit self) -> Int {
+  if @forwarding.release_table() { return 1 }
+  @phase = :selecting
+  @next_page = 0
+  @survivor_pages = 0
+  1
+}
+
+fn Heap.end_cycle(edit self) {
+  @phase = :idle
+  @totals.cycles += 1
+  @due_at_free_pages = @pages.free_count() / 2
+}
+
+fn Heap.select_next_page(edit self) -> Int {
+  if @next_page == @pages.count { return @pause_to_start_relocating() }
+  page = @next_page
+  @next_page += 1
+  if not @pages.predates_cycle(page) { return 1 }
+
+  first = @pages.start_of(page) / bitmap.block_size
+  end = @pages.start_of(page + 1) / bitmap.block_size
+  live_words = bitmap.count(@marks[first..end])
+  if live_words == 0 {
+    @free_page(page)
+  } else if live_words <= @pages.words_each / 2 {
+    if @survivors.is_full() and bitmap.first_gap(@marks[first..end]) == live_words {
+      @survivors = @pages.room_after(page, live_words)
+    } else if @set_aside(live_words) is some(destination) {
+      @forwarding.add_table(page, @marks[first..end], destination)
+      return end - first
+    }
+  }
+
+  @marks[first..end].fill(0)
+  end - first
+}
+
+fn Heap.set_aside(edit self, size: Size) -> Int? {
+  if @survivors.carve(size) is some(address) { return address }
+  if @survivor_pages >= @pages.free_count() {
+    @is_cycle_due = true
+    return none
+  }
+
+  @survivor_pages += 1
+  @survivors = @pages.open()
+  @survivors.carve(size) else panic("half a page fits in an empty page")
+}
+
+fn Heap.pause_to_start_relocating(edit self) -> Int {
+  @phase = :relocating
+  @stale_color = @good_color
+  @good_color = :remapped
+  @pages_emptied = 0
+  @next_offset = 0
+  1
+}
+
+fn Heap.evacuate_next_object(edit self) -> Int {
+  page = @forwarding.held.get(@pages_emptied) else {
+    @end_cycle()
+    return 1
+  }
+
+  if @next_offset == @pages.words_each {
+    @free_page(page)
+    @pages_emptied += 1
+    @next_offset = 0
+    return 1
+  }
+
+  start = @pages.start_of(page) + @next_offset
+  unmoved = @marks[start / bitmap.block_size]
+  if unmoved == 0 {
+    @next_offset += bitmap.block_size
+    return 1
+  }
+
+  @totals.moved_by_steps += 1
+  @move_object(start + unmoved.trailing_zeros())
+}
+
+fn Heap.move_object(edit self, from: Int) -> Int {
+  to = @forwarding.new_address(from) else panic("a page that's being emptied has a table")
+  size = header.object_size(@words[from])
+  @words.copy_items(from, to, size)
+  bitmap.clear_run(edit @marks, from, size)
+  size
+}
+
+fn Heap.free_page(edit self, page: Int) {
+  @pages.release(page)
+  @totals.pages_freed += 1
+}
+
+data Block { live: u64, destination: Int }
+
+type Forwarding {
+  page_shift: BitIndex,
+  blocks: List<Block>,
+  has_table: List<Bool>,
+  held: List<Int>,
+}
+
+fn Forwarding.new(page_count: Size, page_words: PageWords) -> Forwarding {
+  block_count = page_count * page_words / bitmap.block_size
+  Forwarding {
+    page_shift: page_words.trailing_zeros(),
+    blocks: List.filled(block_count, Block { live: 0, destination: 0 }),
+    has_table: List.filled(page_count, false),
+    held: [],
+  }
+}
+
+fn Forwarding.add_table(edit self, page: Size, marks: [u64], destination: Int) {
+  require not @has_table[page]
+
+  first = (page << @page_shift) / bitmap.block_size
+  var next = destination
+  for index, live in marks {
+    @blocks[first + index] = Block { live, destination: next }
+    next += live.count_ones()
+  }
+
+  @has_table[page] = true
+  @held.push(page)
+}
+
+fn Forwarding.release_table(edit self) -> Bool {
+  page = @held.pop() else return false
+  @has_table[page] = false
+  true
+}
+
+fn Forwarding.new_address(self, address: Size) -> Int? {
+  if not @has_table[address >> @page_shift] { return none }
+  block = @blocks[address / bitmap.block_size]
+  block.destination + live_words_before(block.live, address % bitmap.block_size)
+}
+
+fn live_words_before(live: u64, bit: BitIndex) -> Int {
+  (live & ~(u64.max_value() <<% bit)).count_ones()
+}
