@@ -7,6 +7,7 @@ part collector, relocation
 import ./parts/bitmap
 import ./parts/forwarding { Forwarding }
 import ./parts/header
+import ./parts/memory
 import ./parts/pages { Pages, Region }
 import ./parts/roots { Roots }
 import ./parts/tags { Address, Color }
@@ -101,16 +102,12 @@ pub fn Heap.new(page_count: PageCount, page_words: PageWords = 4096) -> Heap {
   var unscanned = List<Int>()
   unscanned.reserve(word_count)
 
-  // The system maps a list of zeros as it's first used, which would make the first pauses wait for
-  // it at every root. Filling it with something else first pays for that now.
-  var marks = List.filled(word_count / bitmap.block_size, u64(1))
-  marks.fill(0)
   Heap {
-    words: List.filled(word_count, 0),
+    words: memory.mapped(word_count, 0),
     pages: Pages(page_count, page_words),
     forwarding: Forwarding(page_count, page_words),
     due_at_free_pages: page_count / 2,
-    marks,
+    marks: memory.mapped(word_count / bitmap.block_size, u64(0)),
     unscanned,
   }
 }

@@ -5,6 +5,7 @@
 // for each object. Tables are outside the heap, so they can outlast their pages.
 
 import ./bitmap { BitIndex }
+import ./memory
 import ./pages { PageWords }
 
 // Describes 64 words: which of them were live, and where the first of those goes.
@@ -26,7 +27,7 @@ pub fn Forwarding.new(page_count: Size, page_words: PageWords) -> Forwarding {
   held.reserve(page_count)
   Forwarding {
     page_shift: page_words.trailing_zeros(),
-    blocks: List.filled(block_count, Block { live: 0, destination: 0 }),
+    blocks: memory.mapped(block_count, Block { live: 0, destination: 0 }),
     has_table: List.filled(page_count, false),
     held,
   }
