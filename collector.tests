@@ -121,6 +121,7 @@ fn Heap.duplicate(self) -> Heap {
     new_objects: @new_objects,
     survivors: @survivors,
     forwarding: @forwarding,
+    trails: @trails,
     good_color: @good_color,
     stale_color: @stale_color,
     bad_mask: @bad_mask,

@@ -11,6 +11,7 @@ import ./parts/memory
 import ./parts/pages { Pages, Region }
 import ./parts/roots { Roots }
 import ./parts/tags { Address, Color }
+import ./parts/trails { Trails }
 
 // One page is kept back, so that the collector always has somewhere to move objects to.
 const reserved_pages = 1
@@ -70,6 +71,7 @@ pub unique type Heap {
   // The room that's left on the last page that objects were sent to.
   survivors: Region = Region {},
   forwarding: Forwarding,
+  trails: Trails,
   good_color: Color = :remapped,
   // The color that references had when the last relocation began. Only those can be stale.
   stale_color: Color = :marked_odd,
@@ -106,6 +108,7 @@ pub fn Heap.new(page_count: PageCount, page_words: PageWords = 4096) -> Heap {
     words: memory.mapped(word_count, 0),
     pages: Pages(page_count, page_words),
     forwarding: Forwarding(page_count, page_words),
+    trails: Trails(word_count),
     due_at_free_pages: page_count / 2,
     marks: memory.mapped(word_count / bitmap.block_size, u64(0)),
     unscanned,
@@ -141,24 +144,36 @@ fn Heap.find_room(edit self, size: Size) -> Int fails AllocationError {
 }
 
 // Returns the object that a reference field refers to, or none if it's empty.
-pub fn Heap.load(edit self, object: Ref, field: Size) -> Ref? {
-  // Afterward the field passes the bit test. If it did before, the load changes nothing.
+pub inline fn Heap.load(edit self, object: Ref, field: Size) -> Ref? {
+  // Afterward the field passes the bit test. If it did before, the load changes nothing but what
+  // will be prefetched.
   spec at = object.address + 1 + field
-  claim not tags.needs_repair(@words[at], @bad_mask)
-  claim if not tags.needs_repair(old @words[at], old @bad_mask) { identical(self, old self) }
+  tested claim not tags.needs_repair(@words[at], @bad_mask)
+  tested claim if not tags.needs_repair(old @words[at], old @bad_mask) {
+    identical(Heap { ..self, trails: old @trails }, old self)
+  }
 
   position = @reference_position(object, field)
+  is_index = @is_index(object)
   var word = @words[position]
   if tags.needs_repair(word, @bad_mask) {
     word = @repair(word)
     @words[position] = word
   }
 
-  @ref_to(word)
+  target = try @ref_to(word)
+  if is_index {
+    @trails.enter(@words, position, target.address)
+  } else {
+    @trails.pass(@words, target.address)
+  }
+
+  target
 }
 
 pub fn Heap.store(edit self, object: Ref, field: Size, target: Ref?) {
   @words[@reference_position(object, field)] = @word_for(target)
+  if target is some(linked) and not @is_index(object) { @trails.link(@words, linked.address) }
 }
 
 pub fn Heap.value(self, object: Ref, field: Size) -> Int { @words[@value_position(object, field)] }
@@ -180,6 +195,7 @@ pub fn Heap.value_count(self, object: Ref) -> Int { header.value_count(@header_o
 pub fn Heap.add_root(edit self, target: Ref?) -> Root { @roots.add(@word_for(target)) }
 
 pub fn Heap.load_root(edit self, root: Root) -> Ref? {
+  @trails.leave()
   position = @roots.position_of(root)
   var word = @roots.words[position]
   if tags.needs_repair(word, @bad_mask) {
@@ -205,6 +221,8 @@ fn Heap.address_of(self, object: Ref) -> Address {
 }
 
 fn Heap.header_of(self, object: Ref) -> Int { @words[@address_of(object)] }
+
+fn Heap.is_index(self, object: Ref) -> Bool { @reference_count(object) >= trails.index_width }
 
 fn Heap.reference_position(self, object: Ref, field: Size) -> Int {
   if field >= @reference_count(object) { panic("the object has no such reference field") }
