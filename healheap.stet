@@ -99,11 +99,6 @@ pub unique type Heap {
 // Makes an empty heap of `page_count * page_words` words, of 8 bytes each.
 pub fn Heap.new(page_count: PageCount, page_words: PageWords = 4096) -> Heap {
   word_count = page_count * page_words
-
-  // Growing this list in a step would copy it, which takes longer in a larger heap.
-  var unscanned = List<Int>()
-  unscanned.reserve(word_count)
-
   Heap {
     words: memory.mapped(word_count, 0),
     pages: Pages(page_count, page_words),
@@ -111,7 +106,7 @@ pub fn Heap.new(page_count: PageCount, page_words: PageWords = 4096) -> Heap {
     trails: Trails(word_count),
     due_at_free_pages: page_count / 2,
     marks: memory.mapped(word_count / bitmap.block_size, u64(0)),
-    unscanned,
+    unscanned: memory.room_for(word_count, 0),
   }
 }
 

@@ -9,57 +9,65 @@ import ./memory
 import ./pages { PageWords }
 
 // Describes 64 words: which of them were live, and where the first of those goes.
-data Block { live: u64, destination: Int }
+data Block { live: u64 = 0, destination: Int = 0 }
+
+const no_table = -1
 
 pub type Forwarding {
   page_shift: BitIndex,
-  // There's a place for every page's table from the start. Freeing them one by one would make a
-  // step wait whenever the memory went back to the system, and for longer in a larger heap.
+  // The tables lie side by side, in the order of `held`, so only as many as were ever held at once
+  // take memory. Freeing them one by one would make a step wait whenever the memory went back to
+  // the system, and for longer in a larger heap.
   blocks: List<Block>,
-  has_table: List<Bool>,
+  // Where each page's table starts in `blocks`, or `no_table`.
+  first_blocks: List<Int>,
   // The pages that have a table, in the order that they got it.
   pub readonly held: List<Int>,
 }
 
 pub fn Forwarding.new(page_count: Size, page_words: PageWords) -> Forwarding {
-  block_count = page_count * page_words / bitmap.block_size
-  var held = List<Int>()
-  held.reserve(page_count)
   Forwarding {
     page_shift: page_words.trailing_zeros(),
-    blocks: memory.mapped(block_count, Block { live: 0, destination: 0 }),
-    has_table: List.filled(page_count, false),
-    held,
+    blocks: memory.room_for(page_count * page_words / bitmap.block_size, Block {}),
+    first_blocks: memory.mapped(page_count, no_table),
+    held: memory.room_for(page_count, 0),
   }
 }
 
 // Gives a page a table, which sends the words that are set in its `marks` to `destination`.
 pub fn Forwarding.add_table(edit self, page: Size, marks: [u64], destination: Int) {
-  require not @has_table[page]
+  require @first_blocks[page] == no_table
 
-  first = (page << @page_shift) / bitmap.block_size
+  @first_blocks[page] = @blocks.size
+  @held.push(page)
   var next = destination
-  for index, live in marks {
-    @blocks[first + index] = Block { live, destination: next }
+  for live in marks {
+    @blocks.push(Block { live, destination: next })
     next += live.count_ones()
   }
-
-  @has_table[page] = true
-  @held.push(page)
 }
 
 // Lets go of one table. Returns false if there were none.
 pub fn Forwarding.release_table(edit self) -> Bool {
   page = @held.pop() else return false
-  @has_table[page] = false
+  @blocks.truncate(replace(edit @first_blocks[page], no_table))
   true
 }
 
 // Returns where a word that was live goes, or none if its page has no table.
 pub fn Forwarding.new_address(self, address: Size) -> Int? {
-  if not @has_table[address >> @page_shift] { return none }
-  block = @blocks[address / bitmap.block_size]
+  block = @blocks[try @block_for(address)]
   block.destination + live_words_before(block.live, address % bitmap.block_size)
+}
+
+fn Forwarding.block_for(self, address: Size) -> Int? {
+  page = address >> @page_shift
+  first = @first_blocks[page]
+  if first == no_table {
+    none
+  } else {
+    first + (address - (page << @page_shift)) / bitmap.block_size
+  }
 }
 
 fn live_words_before(live: u64, bit: BitIndex) -> Int {

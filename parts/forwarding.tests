@@ -18,3 +18,13 @@ test "a page forwards only while it has a table" {
   expect forwarding.new_address(64) is none and forwarding.held.is_empty()
   expect not forwarding.release_table()
 }
+
+test "a table keeps its answers while later ones come and go" {
+  var forwarding = Forwarding(3, 128)
+  forwarding.add_table(2, [1, 1], 10)
+  forwarding.add_table(0, [3, 1], 20)
+  expect forwarding.release_table()
+  forwarding.add_table(1, [7, 1], 30)
+  expect forwarding.new_address(64) is none
+  expect forwarding.new_address(128 + 64) == 33 and forwarding.new_address(256 + 64) == 11
+}

@@ -1,4 +1,4 @@
-// Gets memory from the system up front, so that no step or operation has to wait for it.
+// Gets memory from the system in ways that never keep a step or an operation waiting long.
 
 // `List.filled` would leave a list of zeros to be mapped as it's first used, and in small pages.
 // One that's grown is written at once, and gets huge pages if it's large, which are quicker to
@@ -7,5 +7,13 @@ pub fn mapped<T: Copy>(size: Size, item: T) -> List<T> {
   var items = List<T>()
   items.reserve(size)
   items.grow_by(size, item)
+  items
+}
+
+// Returns an empty list that can grow to `size` without being copied, and that takes memory only as
+// it does. `reserve` would ask for huge pages, and a step would wait for each one to be cleared.
+pub fn room_for<T: Copy>(size: Size, zero: T) -> List<T> {
+  var items = List.filled(size, zero)
+  items.clear()
   items
 }
