@@ -1,7 +1,7 @@
-// Times a call center's day, as a whole and then step by step.
+// Times a call center's day, or with --time-steps, the collector's steps in it.
 //
-// Its arguments are the number of operations and the number of open incidents, and both may be left
-// out. What it computes goes to standard output, and the times go to standard error.
+// It may be given the number of operations, and then of open incidents. The day's time goes to
+// standard error, so that two builds' outputs can be compared.
 
 import healheap { Heap, Ref, Root }
 import random
@@ -133,23 +133,47 @@ fn Center.run(edit self, operations: Int) -> Int {
   work
 }
 
-// Reading the clock slows the day down, so this is a run of its own.
-fn Center.run_and_time_steps(edit self, operations: Int) -> Int {
-  var work = 0, steps = List<Int>()
+// Returns the microseconds that each step took, apart from those that had nothing to do.
+fn Center.time_steps(edit self, operations: Int) -> List<Int> {
+  var steps = List<Int>()
   for _ in 0..operations {
     @operate()
     start = Clock.monotonic()
-    done = @heap.step(budget)
-    if done > 0 { steps.push((Clock.monotonic() - start).micros()) }
-    work += done
+    if @heap.step(budget) > 0 { steps.push((Clock.monotonic() - start).micros()) }
   }
 
-  if steps.is_empty() { return work }
-  steps.sort_by_int(micros => micros)
+  steps
+}
+
+fn summary(steps: [Int]) -> Text {
+  if steps.is_empty() { return "no step had work" }
+  sorted = steps.sorted()
   mean = (F64(steps.sum()) / F64(steps.size)).to_fixed(2)
-  Log.line("{steps.size} steps had work: mean {mean} us, 99.9% {steps[steps.size * 999 / 1000]} us")
-  Log.line("the longest, in us: {steps.last_items(10).reversed()}")
-  work
+  rare = sorted[steps.size * 999 / 1000]
+  "mean {mean} us, 99.9% {rare} us, longest {sorted.last_items(5).reversed()} us"
+}
+
+// The system interrupts some steps, and those are the longest of any one day. Every day has the
+// same steps, so each step's best time of three shows what the collector itself took.
+fn time_steps(operations: Int, incident_count: IncidentCount) {
+  days = List.filled_by(3, _ => {
+    var center = Center(incident_count)
+    center.time_steps(operations)
+  })
+
+  for steps in days { Console.print("one day: {summary(steps)}") }
+  best = List.filled_by(days[0].size, at => min(days[0][at], min(days[1][at], days[2][at])))
+  Console.print("each step's best: {summary(best)}")
+}
+
+fn time_day(operations: Int, incident_count: IncidentCount) {
+  start = Clock.monotonic()
+  var center = Center(incident_count)
+  opened = Clock.monotonic()
+  work = center.run(operations)
+  Log.line("opening took {opened - start}, and the day {Clock.monotonic() - opened}")
+  Console.print("checksum {center.checksum}, work {work}")
+  Console.print("{center.heap.report()}")
 }
 
 fn main() {
@@ -157,13 +181,6 @@ fn main() {
   times_steps = arguments.size > 0 and arguments[0] == "--time-steps"
   numbers = arguments[Int(times_steps)..].map(word => word.to_int() else fail BadArguments {})
   operations = numbers.get(0) else 10_000_000
-  incident_count = IncidentCount.of(numbers.get(1) else 100_000) else fail BadArguments {}
-
-  start = Clock.monotonic()
-  var center = Center(incident_count)
-  opened = Clock.monotonic()
-  work = if times_steps { center.run_and_time_steps(operations) } else { center.run(operations) }
-  Log.line("opening took {opened - start}, and the day {Clock.monotonic() - opened}")
-  Console.print("checksum {center.checksum}, work {work}")
-  Console.print("{center.heap.report()}")
+  incidents = IncidentCount.of(numbers.get(1) else 100_000) else fail BadArguments {}
+  if times_steps { time_steps(operations, incidents) } else { time_day(operations, incidents) }
 }
