@@ -6,9 +6,6 @@
 
 part of healheap
 
-// Marking mostly waits for memory, so it asks for each object this many turns ahead.
-const prefetch_distance = 8
-
 // Starts a cycle, unless one is under way. This is a pause, which visits each root.
 pub fn Heap.start_cycle(edit self) {
   @turn += 1
@@ -92,6 +89,9 @@ fn Heap.pause_to_start_marking(edit self) -> Int {
     if tags.needs_repair(word, @bad_mask) { @roots.words[position] = @trace(word) }
   }
 
+  // The last cycle's leads may be to objects that have gone.
+  @scout = Scout {}
+  @scout_from_top()
   1 + @roots.words.size
 }
 
@@ -121,7 +121,7 @@ fn Heap.scan_next_object(edit self) -> Int {
     return 1
   }
 
-  if @unscanned.get(@unscanned.size - prefetch_distance) is some(soon) { @words.prefetch(soon) }
+  @scout_ahead()
   head = @words[address]
   bitmap.set_run(edit @marks, address, header.object_size(head))
   for position in address + 1..address + 1 + header.reference_count(head) {
@@ -129,6 +129,7 @@ fn Heap.scan_next_object(edit self) -> Int {
     if tags.needs_repair(word, @bad_mask) { @words[position] = @trace(word) }
   }
 
+  if header.reference_count(head) > few_references { @scout_from_top() }
   1 + header.reference_count(head) + header.object_size(head) / bitmap.block_size
 }
 

@@ -131,6 +131,7 @@ fn Heap.duplicate(self) -> Heap {
     is_cycle_due: @is_cycle_due,
     marks: @marks,
     unscanned: @unscanned,
+    scout: @scout,
     next_page: @next_page,
     survivor_pages: @survivor_pages,
     pages_emptied: @pages_emptied,

@@ -2,7 +2,7 @@
 
 pub module
 
-part collector, relocation
+part collector, relocation, scouting
 
 import ./parts/bitmap
 import ./parts/forwarding { Forwarding }
@@ -86,6 +86,7 @@ pub unique type Heap {
   marks: List<u64>,
   // The addresses of the marked objects whose references haven't been followed yet.
   unscanned: List<Int>,
+  scout: Scout = Scout {},
   // How far selection has got, and how many free pages it has taken.
   next_page: Int = 0,
   survivor_pages: Int = 0,

@@ -54,20 +54,23 @@ pub fn Forwarding.release_table(edit self) -> Bool {
   true
 }
 
+pub fn Forwarding.has_table_for(self, address: Size) -> Bool {
+  @first_blocks[address >> @page_shift] != no_table
+}
+
 // Returns where a word that was live goes, or none if its page has no table.
 pub fn Forwarding.new_address(self, address: Size) -> Int? {
-  block = @blocks[try @block_for(address)]
+  if not @has_table_for(address) { return none }
+  block = @blocks[@block_for(address)]
   block.destination + live_words_before(block.live, address % bitmap.block_size)
 }
 
-fn Forwarding.block_for(self, address: Size) -> Int? {
+// Prefetches what `new_address` would read. It's harmless if the word's page has no table.
+pub fn Forwarding.prefetch(self, address: Size) { @blocks.prefetch(@block_for(address)) }
+
+fn Forwarding.block_for(self, address: Size) -> Int {
   page = address >> @page_shift
-  first = @first_blocks[page]
-  if first == no_table {
-    none
-  } else {
-    first + (address - (page << @page_shift)) / bitmap.block_size
-  }
+  @first_blocks[page] + (address - (page << @page_shift)) / bitmap.block_size
 }
 
 fn live_words_before(live: u64, bit: BitIndex) -> Int {
