@@ -6,6 +6,9 @@
 
 part of healheap
 
+// How many of a wide object's references are traced together.
+const batch_size = 128
+
 // Starts a cycle, unless one is under way. This is a pause, which visits each root.
 pub fn Heap.start_cycle(edit self) {
   @turn += 1
@@ -97,14 +100,15 @@ fn Heap.pause_to_start_marking(edit self) -> Int {
 
 // Marks a reference's object, and returns the reference in the good color.
 inline fn Heap.trace(edit self, word: Int) -> Int {
-  var address = tags.address_of(word)
-  if @forwarded(word) is some(new_address) {
-    @totals.forwarded_by_marking += 1
-    address = new_address
-  }
-
+  address = @address_to_mark(word)
   @mark(address)
   tags.tagged(address, @good_color)
+}
+
+inline fn Heap.address_to_mark(edit self, word: Int) -> Int {
+  new_address = @forwarded(word) else return tags.address_of(word)
+  @totals.forwarded_by_marking += 1
+  new_address
 }
 
 // This doesn't read the object, so only its first word is marked until it's scanned.
@@ -124,13 +128,42 @@ fn Heap.scan_next_object(edit self) -> Int {
   @scout_ahead()
   head = @words[address]
   bitmap.set_run(edit @marks, address, header.object_size(head))
-  for position in address + 1..address + 1 + header.reference_count(head) {
-    word = @words[position]
-    if tags.needs_repair(word, @bad_mask) { @words[position] = @trace(word) }
+  count = header.reference_count(head)
+  if count <= few_references {
+    for position in address + 1..address + 1 + count {
+      word = @words[position]
+      if tags.needs_repair(word, @bad_mask) { @words[position] = @trace(word) }
+    }
+  } else {
+    end = address + 1 + count
+    for start in address + 1..end by batch_size {
+      @trace_batch(start, min(start + batch_size, end))
+    }
+
+    @scout_from_top()
   }
 
-  if header.reference_count(head) > few_references { @scout_from_top() }
-  1 + header.reference_count(head) + header.object_size(head) / bitmap.block_size
+  1 + count + header.object_size(head) / bitmap.block_size
+}
+
+// Does what `trace` would for each of these fields. A wide object makes for the longest steps, so
+// this goes in three passes, each of which prefetches for the next.
+fn Heap.trace_batch(edit self, start: Size, end: Size) {
+  for position in end..end + batch_size by 8 { @words.prefetch(position) }
+  for word in @words[start..end] { @forwarding.prefetch(tags.address_of(word)) }
+
+  var addresses = [0; batch_size], count = 0
+  for position in start..end {
+    word = @words[position]
+    if not tags.needs_repair(word, @bad_mask) { continue }
+    address = @address_to_mark(word)
+    @marks.prefetch(address / bitmap.block_size)
+    @words[position] = tags.tagged(address, @good_color)
+    addresses[count] = address
+    count += 1
+  }
+
+  for address in addresses[..count] { @mark(address) }
 }
 
 // Marking has repaired every reachable reference, so nothing needs the last cycle's tables now.
