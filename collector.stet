@@ -119,13 +119,13 @@ inline fn Heap.mark(edit self, address: Int) {
 }
 
 // Each of the functions that `step` calls does one piece of work, and returns its size in words.
-fn Heap.scan_next_object(edit self) -> Int {
+inline fn Heap.scan_next_object(edit self) -> Int {
   address = @unscanned.pop() else {
     @phase = :releasing
     return 1
   }
 
-  @scout_ahead()
+  @keep_scout_ahead()
   head = @words[address]
   bitmap.set_run(edit @marks, address, header.object_size(head))
   count = header.reference_count(head)
