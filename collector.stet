@@ -17,8 +17,12 @@ pub fn Heap.start_cycle(edit self) {
 
 // Does about `budget` words of the collector's work, and returns how many it did. It goes over by
 // at most two pages' worth, or by the roots if it starts a cycle, which it does when one is due.
-pub fn Heap.step(edit self, budget: Size) -> Int {
+pub inline fn Heap.step(edit self, budget: Size) -> Int {
   @turn += 1
+  if @phase is :idle and not @is_cycle_due { 0 } else { @work_for(budget) }
+}
+
+fn Heap.work_for(edit self, budget: Size) -> Int {
   var work = 0
   while work < budget {
     work += match @phase {

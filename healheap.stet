@@ -124,6 +124,9 @@ pub fn Heap.allocate(edit self, references: Size, values: Size) -> Ref fails All
   address = @new_objects.carve(size) else @find_room(size)
   @words[address] = header.pack(references, size)
   @words[address + 1..address + size].fill(0)
+
+  // That's where the next objects will go.
+  memory.prefetch_run(@words, address + size + memory.line_words, 4 * memory.line_words)
   Ref { address, turn: @turn }
 }
 

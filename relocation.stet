@@ -5,6 +5,9 @@
 
 part of healheap
 
+// A step prefetches what's this many words further on in the page, for the next step to move.
+const move_lookahead = 2 * bitmap.block_size
+
 // Decides what to do with the next page. One that's more than half live stays as it is.
 fn Heap.select_next_page(edit self) -> Int {
   if @next_page == @pages.count { return @pause_to_start_relocating() }
@@ -78,11 +81,22 @@ fn Heap.evacuate_next_object(edit self) -> Int {
   unmoved = @marks[start / bitmap.block_size]
   if unmoved == 0 {
     @next_offset += bitmap.block_size
+    if @next_offset + move_lookahead < @pages.words_each {
+      @prefetch_move(@pages.start_of(page) + @next_offset + move_lookahead)
+    }
+
     return 1
   }
 
   @totals.moved_by_steps += 1
   @move_object(start + unmoved.trailing_zeros())
+}
+
+// Prefetches the block of words at `start`, and about as many as will be live where they go.
+fn Heap.prefetch_move(self, start: Int) {
+  to = @forwarding.new_address(start) else panic("a page that's being emptied has a table")
+  memory.prefetch_run(@words, start, bitmap.block_size)
+  memory.prefetch_run(@words, to, bitmap.block_size / 2)
 }
 
 // Returns the object's size. Its references are copied as they are, to be repaired later.

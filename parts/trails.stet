@@ -5,14 +5,13 @@
 // ever used to prefetch, so one that's wrong or out of date costs time, and can't change an answer.
 
 import ./header
-import ./memory
+import ./memory { line_words }
 
 // An object with at least this many references counts as an index.
 pub const index_width = 32
 
 // With this many stops, a trail fills one line of the processor's cache.
 const max_stops = 15
-const line_words = 8
 
 // Trails are handed out in groups, one group to each stretch of this many words that needs them.
 const stretch_words = 128
