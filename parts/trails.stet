@@ -73,9 +73,14 @@ pub inline fn Trails.enter(edit self, words: [Int], position: Size, address: Siz
 pub inline fn Trails.pass(edit self, words: [Int], address: Size) {
   if @stops_passed < max_stops {
     edit trail = @trails[@current]
-    trail.stops[@stops_passed] = stop_at(words, address)
+
+    // Most visits repeat the last. Those needn't wait for the header, or write to the trail.
+    if not trail.has_stop(@stops_passed, address) {
+      trail.stops[@stops_passed] = stop_at(words, address)
+      trail.size = max(trail.size, @stops_passed + 1)
+    }
+
     @stops_passed += 1
-    trail.size = max(trail.size, @stops_passed)
   } else if @waiting is some(stretch) {
     @assign_group(stretch)
   }
@@ -86,7 +91,7 @@ pub inline fn Trails.pass(edit self, words: [Int], address: Size) {
 pub inline fn Trails.link(edit self, words: [Int], address: Size) {
   if @stops_passed == max_stops { return }
   edit trail = @trails[@current]
-  if trail.size > 0 and first_word(trail.stops[0]) == address - address % line_words { return }
+  if trail.has_stop(0, address) { return }
   earlier = trail.stops
   for at in 1..max_stops { trail.stops[at] = earlier[at - 1] }
   trail.stops[0] = stop_at(words, address)
@@ -119,6 +124,10 @@ inline fn stop_at(words: [Int], address: Size) -> Stop {
 }
 
 fn first_word(stop: Stop) -> Int { stop - stop % line_words }
+
+fn Trail.has_stop(self, at: Size, address: Size) -> Bool {
+  at < @size and @stops[at] / line_words == address / line_words
+}
 
 inline fn prefetch(words: [Int], stop: Stop) {
   // Asking for the last line again is cheaper than a loop whose length can't be predicted.
