@@ -147,8 +147,8 @@ pub inline fn Heap.load(edit self, object: Ref, field: Size) -> Ref? {
   // Afterward the field passes the bit test. If it did before, the load changes nothing but what
   // will be prefetched.
   spec at = object.address + 1 + field
-  tested claim not tags.needs_repair(@words[at], @bad_mask)
-  tested claim if not tags.needs_repair(old @words[at], old @bad_mask) {
+  claim not tags.needs_repair(@words[at], @bad_mask)
+  claim if not tags.needs_repair(old @words[at], old @bad_mask) {
     identical(Heap { ..self, trails: old @trails }, old self)
   }
 

@@ -102,8 +102,8 @@ fn Heap.prefetch_move(self, start: Int) {
 // Returns the object's size. Its references are copied as they are, to be repaired later.
 fn Heap.move_object(edit self, from: Int) -> Int {
   // The new copy has every word of the old one, and nothing else in the heap changes.
-  tested claim result == header.object_size(old @words[from])
-  tested claim @forwarding.new_address(from) is some(start) and every at in 0..@words.size {
+  claim result == header.object_size(old @words[from])
+  claim @forwarding.new_address(from) is some(start) and every at in 0..@words.size {
     @words[at] == (old @words)[if start <= at < start + result { from + at - start } else { at }]
   }
 

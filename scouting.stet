@@ -40,6 +40,8 @@ inline fn Heap.keep_scout_ahead(edit self) {
 
 // Goes one object further along each chain, and starts on more if there's room.
 fn Heap.scout_one_round(edit self) {
+  claim identical(Heap { ..self, scout: old @scout }, old self)
+
   @scout.scans_to_wait = scans_per_round
   for _ in @scout.taken..@scout.added {
     lead = @scout.leads[@scout.taken % max_leads]
