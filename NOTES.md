@@ -7,6 +7,9 @@
 - **Do dispatchers run in parallel with the collector?** The spec puts the steps "between the
   dispatchers' operations", so they take turns. Dispatchers on several threads share the heap
   behind a lock.
+- **May the usual load do more than its bit test?** One bit test decides whether a field needs
+  repair, as the spec says. Beside it, a load checks its arguments, prefetches, and may note where
+  it led. That's taken to be allowed, since it changes no answer and saves a third of a day's time.
 
 ## Rules that must always hold
 1. All dispatchers see one copy of each incident.

@@ -65,23 +65,50 @@ demo/main.stet has three dispatchers, and prints each phase of the collector. Bu
    first load that meets it. An emptied page can be reused at once, while its table stays.
 
 ## Speed
+bench/day.stet runs a call center's day: 10 million operations on 100,000 incidents and their chains
+of notes, in a 256 MiB heap that's a third live, with a step of 48 words after each. Build it like
+the demo. On a shared Xeon core, where a cache miss takes about 190 ns:
+
+| | The day | Mean step with work | 99.9% of those | Longest step | Peak memory |
+|-|-:|-:|-:|-:|-:|
+| Before tuning | 17.7 s | 2.1 us | 23 us | 240 to 390 us | 239 MiB |
+| Now | 8.6 s | 0.7 us | 15 us | 35 to 70 us | 278 MiB |
+
+`--time-steps` gives the steps' times, as each one's best of three days. On any one day the system
+also interrupts a few steps, for 100 to 600 us. The longest steps scan an object of 1,024 references.
+
+Most of the time is spent waiting for memory, so the heap prefetches. That never changes an answer.
+- **Trails.** An object with 32 or more references counts as an index. The heap remembers up to 15
+  objects that were reached from each of its entries, and asks for them all when it's next loaded.
+  A `load_root` ends a trail.
+- **A scout** runs ahead of marking, along many chains at once.
+
+A heap that fits in the processor's cache gains nothing by them, and runs 10 to 20% slower.
+
 bench/main.stet replaces incidents at random in a heap that's a quarter live, with steps of 1,000
-words and one root. Build it like the demo, and give it heap sizes in MiB. On a shared Xeon core:
+words and one root. Give it heap sizes in MiB. These are the times of one run:
 
 | Heap | Incidents | Longest step with a pause | Median step | 99.9% of steps | Longest step |
 |-|-:|-:|-:|-:|-:|
-| 16 MiB | 65,536 | 38 us | 14 us | 48 us | 90 us |
-| 256 MiB | 1,048,576 | 58 us | 18 us | 63 us | 153 us |
-| 4 GiB | 16,777,216 | 149 us | 21 us | 85 us | 503 us |
+| 16 MiB | 65,536 | 25 us | 9 us | 35 us | 63 us |
+| 256 MiB | 1,048,576 | 74 us | 14 us | 70 us | 586 us |
+| 4 GiB | 16,777,216 | 164 us | 16 us | 174 us | 765 us |
 
 The budget is the same in each row, but a larger heap misses the cache more. A load that needs no
-repair takes about 4 ns. Marks and tables add 5% to the heap's memory. The marking stack reserves as
-much address space as the heap, and uses a word for each object that's waiting to be scanned.
+repair takes about 4 ns.
+
+**A heap takes all of its memory when it's made,** in huge pages where the system has them, so that
+no operation waits for it later. That takes about 60 ms for 256 MiB. Marks and trails add 5%, and a
+forwarding table adds 3% of its page, for as many as were ever held at once. The marking stack
+reserves as much address space as the heap, and uses a word for each object that's waiting to be
+scanned.
 
 ## What's proved
 - A tagged reference keeps its address, and passes the bit test exactly when it has the good color.
   An empty one always passes.
-- After `load`, the field passes the bit test. If it already did, the load changes nothing.
+- After `load`, the field passes the bit test. If it already did, the load changes nothing but the
+  trails.
+- A round of the scout changes nothing but the scout.
 - Neither pause changes any word of the heap.
 - A move copies every word of the object to the address in its table, and changes no other word of
   the heap. That the address is the object's alone is only tested.
@@ -95,6 +122,9 @@ much address space as the heap, and uses a word for each object that's waiting t
 - That a pause's work depends only on the number of roots, and that a step otherwise goes over its
   budget by at most two pages' worth, whatever the heap's size. That's work as `step` counts it, and
   the benchmark gives the times.
+- That tuning changed no answer. The untuned heap is kept in tests/plain.tests, and random calls and
+  small days have to get the same values, work and reports from both. test/day.sh checks the whole
+  day against what the untuned heap printed.
 - That loads succeed in a full heap, that garbage comes back, and that the reports count correctly.
 
 ## What's checked at run time
