@@ -16,3 +16,5 @@ test "setting a bit leaves the others alone" {
   for index in [0, 63, 64, 64] { set(edit blocks, index) }
   expect blocks == [0x8000_0000_0000_0001, 1]
 }
+
+test "a full bitmap's first gap is at its end" { expect first_gap([u64.max_value(); 2]) == 128 }

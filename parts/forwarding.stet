@@ -62,7 +62,7 @@ pub fn Forwarding.has_table_for(self, address: Size) -> Bool {
 pub fn Forwarding.new_address(self, address: Size) -> Int? {
   if not @has_table_for(address) { return none }
   block = @blocks[@block_for(address)]
-  block.destination + live_words_before(block.live, address % bitmap.block_size)
+  block.destination + bitmap.count_below(block.live, address % bitmap.block_size)
 }
 
 // Prefetches what `new_address` would read. It's harmless if the word's page has no table.
@@ -71,8 +71,4 @@ pub fn Forwarding.prefetch(self, address: Size) { @blocks.prefetch(@block_for(ad
 fn Forwarding.block_for(self, address: Size) -> Int {
   page = address >> @page_shift
   @first_blocks[page] + (address - (page << @page_shift)) / bitmap.block_size
-}
-
-fn live_words_before(live: u64, bit: BitIndex) -> Int {
-  (live & ~(u64.max_value() <<% bit)).count_ones()
 }
