@@ -4,9 +4,9 @@
 // is the start of that stretch plus the number of live words before it, and a table needs no entry
 // for each object. Tables are outside the heap, so they can outlast their pages.
 
-import ./bitmap { BitIndex }
+import ./bitmap { BitIndex, count_between, is_set }
 import ./memory
-import ./pages { PageWords }
+import ./pages { PageWords, page_of, page_start }
 
 // Describes 64 words: which of them were live, and where the first of those goes.
 data Block { live: u64 = 0, destination: Int = 0 }
@@ -23,43 +23,156 @@ pub type Forwarding {
   first_blocks: List<Int>,
   // The pages that have a table, in the order that they got it.
   pub readonly held: List<Int>,
+  page_words: ProofOnly<PageWords>,
+  // Each page's position in `held`, or -1.
+  ranks: ProofOnly<List<Int>>,
+}
+  claim @page_words == 1 << @page_shift and @ranks.size == @first_blocks.size
+  claim @blocks.size * bitmap.block_size == page_start(@held.size, @page_words)
+  claim every rank, page in @held { 0 <= page < @ranks.size and @ranks[page] == rank }
+  claim every page, rank in @ranks {
+    if rank == -1 {
+      @first_blocks[page] == no_table
+    } else {
+      0 <= rank < @held.size
+        and @held[rank] == page
+        and @first_blocks[page] * bitmap.block_size == page_start(rank, @page_words)
+    }
+  }
+
+pub spec fn Forwarding.page_count(self) -> Int { @first_blocks.size }
+
+pub spec fn Forwarding.words_each(self) -> PageWords { @page_words }
+
+// A page's position in `held`, or -1 if it has no table.
+pub spec fn Forwarding.rank_of(self, page: Int) -> Int {
+  claim -1 <= result < @held.size
+  claim result == -1 or @held[result] == page
+
+  @ranks.get(page) else -1
+}
+
+pub spec fn Forwarding.covers(self, address: Int) -> Bool {
+  @rank_of(page_of(address, @page_words)) >= 0
+}
+
+// Where the tables send a word. One whose page has no table stays where it is.
+pub spec fn Forwarding.destination_of(self, address: Int) -> Int {
+  opaque
+
+  claim @covers(address) or result == address
+
+  if not @covers(address) { return address }
+  block = @blocks.get(@block_of(address)) else return address
+  block.destination + bitmap.count_below(block.live, address.floor_mod(bitmap.block_size))
+}
+
+spec fn Forwarding.block_of(self, address: Int) -> Int {
+  page = page_of(address, @page_words)
+  (@first_blocks.get(page) else no_table)
+    + (address - page_start(page, @page_words)) / bitmap.block_size
+}
+
+// Whether these differ in nothing but one page's table.
+pub spec fn Forwarding.is_like(self, other: Forwarding, except_page: Int) -> Bool {
+  @page_count() == other.page_count()
+    and @page_words == other.page_words
+    and (every page in 0..@page_count() {
+      page == except_page or @rank_of(page) == other.rank_of(page)
+    })
+    and every address in 0..page_start(@page_count(), @page_words) {
+      page_of(address, @page_words) == except_page
+        or @destination_of(address) == other.destination_of(address)
+    }
 }
 
 pub fn Forwarding.new(page_count: Size, page_words: PageWords) -> Forwarding {
+  claim result.page_count() == page_count and result.words_each() == page_words
+  claim result.held.is_empty()
+
   Forwarding {
     page_shift: page_words.trailing_zeros(),
     blocks: memory.room_for(page_count * page_words / bitmap.block_size, Block {}),
     first_blocks: memory.mapped(page_count, no_table),
     held: memory.room_for(page_count, 0),
+    page_words: proof_only(page_words),
+    ranks: proof_only(range_list(0, page_count).map(_ => -1)),
   }
 }
 
 // Gives a page a table, which sends the words that are set in its `marks` to `destination`.
 pub fn Forwarding.add_table(edit self, page: Size, marks: [u64], destination: Int) {
   require @first_blocks[page] == no_table
-
-  @first_blocks[page] = @blocks.size
-  @held.push(page)
-  var next = destination
-  for live in marks {
-    @blocks.push(Block { live, destination: next })
-    next += live.count_ones()
+  require marks.size * bitmap.block_size == 1 << @page_shift
+  spec start = page_start(page, old @page_words)
+  claim every address in start..start + @page_words {
+    @destination_of(address) == destination + count_between(marks, 0, address - start)
   }
+
+  claim @held == old @held + [page] and @is_like(old self, except_page: page)
+
+  first = @blocks.size
+  append_table(edit @blocks, marks, destination)
+  @first_blocks[page] = first
+  @ranks = proof_only(@ranks.with_item_at(page, @held.size))
+  @held.push(page)
+  prove every address in start..start + @page_words {
+    @destination_of(address) == destination + count_between(marks, 0, address - start)
+  } by {
+    offset = address - start
+    prove page_of(address, @page_words) == page
+    prove @block_of(address) == first + offset / 64
+    bitmap.part_of_block_counts(marks, offset / 64, offset % 64)
+    bitmap.count_splits(marks, 0, offset / 64 * 64, offset)
+    unfold @destination_of(address)
+  }
+}
+
+fn append_table(edit blocks: List<Block>, marks: [u64], destination: Int) {
+  spec first = old blocks.size
+  claim blocks.size == first + marks.size and blocks[..first] == old blocks
+  claim every at in 0..marks.size { is_entry(blocks[first + at], marks, at, destination) }
+
+  var next = destination
+  for done, live in marks {
+    invariant next == destination + count_between(marks, 0, done * bitmap.block_size)
+    invariant blocks.size == first + done and blocks[..first] == old blocks
+    invariant every at in 0..done { is_entry(blocks[first + at], marks, at, destination) }
+
+    blocks.push(Block { live, destination: next })
+    next += live.count_ones()
+    proof bitmap.next_block_counts(marks, done)
+  }
+}
+
+spec fn is_entry(block: Block, marks: [u64], at: Int, destination: Int) -> Bool {
+  block.live == marks.get(at)
+    and block.destination == destination + count_between(marks, 0, at * bitmap.block_size)
 }
 
 // Lets go of one table. Returns false if there were none.
 pub fn Forwarding.release_table(edit self) -> Bool {
+  claim result == (old @held.size > 0)
+  claim @held == (old @held)[..old @held.size - Int(result)]
+  claim @is_like(old self, except_page: (old @held).last() else -1)
+
   page = @held.pop() else return false
   @blocks.truncate(replace(edit @first_blocks[page], no_table))
+  @ranks = proof_only(@ranks.with_item_at(page, -1))
   true
 }
 
 pub fn Forwarding.has_table_for(self, address: Size) -> Bool {
-  @first_blocks[address >> @page_shift] != no_table
+  claim result == @covers(address)
+
+  @first_blocks[@page_for(address)] != no_table
 }
 
 // Returns where a word that was live goes, or none if its page has no table.
 pub fn Forwarding.new_address(self, address: Size) -> Int? {
+  claim (result is not none) == @covers(address)
+  claim (result else address) == @destination_of(address)
+
   if not @has_table_for(address) { return none }
   block = @blocks[@block_for(address)]
   block.destination + bitmap.count_below(block.live, address % bitmap.block_size)
@@ -68,7 +181,28 @@ pub fn Forwarding.new_address(self, address: Size) -> Int? {
 // Prefetches what `new_address` would read. It's harmless if the word's page has no table.
 pub fn Forwarding.prefetch(self, address: Size) { @blocks.prefetch(@block_for(address)) }
 
+fn Forwarding.page_for(self, address: Size) -> Size {
+  claim result == page_of(address, @page_words)
+
+  address >> @page_shift
+}
+
 fn Forwarding.block_for(self, address: Size) -> Int {
-  page = address >> @page_shift
+  claim result == @block_of(address)
+
+  page = @page_for(address)
   @first_blocks[page] + (address - (page << @page_shift)) / bitmap.block_size
+}
+
+// The harm that a table must never do is to give two objects the same room, or room that wasn't set
+// aside for its page.
+pub proof fn live_words_get_their_own_room(marks: [u64], word: Int, other: Int) {
+  require is_set(marks, word)
+
+  spec offset = count_between(marks, 0, word)
+  claim 0 <= offset < count_between(marks, 0, marks.size * bitmap.block_size)
+  claim if word < other { offset < count_between(marks, 0, other) }
+
+  bitmap.count_splits(marks, 0, word + 1, marks.size * bitmap.block_size)
+  if word < other { bitmap.count_splits(marks, 0, word + 1, other) }
 }
