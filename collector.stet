@@ -93,7 +93,7 @@ fn Heap.pause_to_start_marking(edit self) -> Int {
   @survivors = Region {}
   for position in 0..@roots.words.size {
     word = @roots.words[position]
-    if tags.needs_repair(word, @bad_mask) { @roots.words[position] = @trace(word) }
+    if tags.needs_repair(word, @bad_mask) { @roots.set(position, @trace(word)) }
   }
 
   // The last cycle's leads may be to objects that have gone.

@@ -199,14 +199,14 @@ pub fn Heap.load_root(edit self, root: Root) -> Ref? {
   var word = @roots.words[position]
   if tags.needs_repair(word, @bad_mask) {
     word = @repair(word)
-    @roots.words[position] = word
+    @roots.set(position, word)
   }
 
   @ref_to(word)
 }
 
 pub fn Heap.store_root(edit self, root: Root, target: Ref?) {
-  @roots.words[@roots.position_of(root)] = @word_for(target)
+  @roots.set(@roots.position_of(root), @word_for(target))
 }
 
 pub fn Heap.remove_root(edit self, root: Root) { @roots.remove(root) }

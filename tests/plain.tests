@@ -117,14 +117,14 @@ pub fn Heap.load_root(edit self, root: Root) -> Ref? {
   var word = @roots.words[position]
   if @needs_repair(word) {
     word = @repair(word)
-    @roots.words[position] = word
+    @roots.set(position, word)
   }
 
   @ref_to(word)
 }
 
 pub fn Heap.store_root(edit self, root: Root, target: Ref?) {
-  @roots.words[@roots.position_of(root)] = @word_for(target)
+  @roots.set(@roots.position_of(root), @word_for(target))
 }
 
 pub fn Heap.remove_root(edit self, root: Root) { @roots.remove(root) }
@@ -220,7 +220,7 @@ fn Heap.pause_to_start_marking(edit self) -> Int {
   @survivors = Region {}
   for position in 0..@roots.words.size {
     word = @roots.words[position]
-    if @needs_repair(word) { @roots.words[position] = @trace(word) }
+    if @needs_repair(word) { @roots.set(position, @trace(word)) }
   }
 
   1 + @roots.words.size
