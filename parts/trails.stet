@@ -3,6 +3,9 @@
 // A dispatcher loads a record from an index, and then follows its references, and each of those
 // waits for memory before the next is known. A trail lists the objects that were reached. It's only
 // ever used to prefetch, so one that's wrong or out of date costs time, and can't change an answer.
+//
+// To keep it so, the fields are private, and no public method returns or edits anything else. Nor
+// may one panic, so a position or an address that's outside the heap is passed over.
 
 import ./header
 import ./memory { line_words }
@@ -39,8 +42,13 @@ pub type Trails {
   // The stretch of the last entry that was loaded, if it has no trails yet.
   waiting: Size? = none,
 }
+  claim 0 < @groups.size <= 1 << 32 and @trails.size == @groups.size * stretch_words
+  claim every group in @group_of { group < @groups.size }
+  claim @current < @trails.size and (@waiting else -1) < @group_of.size
 
 pub fn Trails.new(word_count: Size) -> Trails {
+  require 0 < word_count <= 1 << 47
+
   group_count = word_count.ceil_div(heap_words_per_trail * stretch_words)
   Trails {
     trails: memory.mapped(group_count * stretch_words, Trail {}),
@@ -51,9 +59,11 @@ pub fn Trails.new(word_count: Size) -> Trails {
 
 // Call this when the index's entry at `position` has led to the record at `address`.
 pub inline fn Trails.enter(edit self, words: [Int], position: Size, address: Size) {
+  claim never panics
+
   for line in 0..3 { words.prefetch(address + line * (line_words - 1)) }
   stretch = position / stretch_words
-  group = Int(@group_of[stretch])
+  group = Int(@group_of.get(stretch) else return)
   if @groups[group].stretch != stretch {
     @stops_passed = max_stops
     @waiting = stretch
@@ -71,6 +81,8 @@ pub inline fn Trails.enter(edit self, words: [Int], position: Size, address: Siz
 
 // Call this when a field that isn't an index's has led to the object at `address`.
 pub inline fn Trails.pass(edit self, words: [Int], address: Size) {
+  claim never panics
+
   if @stops_passed < max_stops {
     edit trail = @trails[@current]
 
@@ -89,6 +101,8 @@ pub inline fn Trails.pass(edit self, words: [Int], address: Size) {
 // Call this when the object at `address` has been stored in a field, since the next visit may well
 // reach it. A chain's old head is stored again behind its new one, and is on the trail already.
 pub inline fn Trails.link(edit self, words: [Int], address: Size) {
+  claim never panics
+
   if @stops_passed == max_stops { return }
   edit trail = @trails[@current]
   if trail.has_stop(0, address) { return }
@@ -100,6 +114,8 @@ pub inline fn Trails.link(edit self, words: [Int], address: Size) {
 
 // Call this when a dispatcher starts again from a root.
 pub inline fn Trails.leave(edit self) {
+  claim never panics
+
   @stops_passed = max_stops
   @waiting = none
 }
@@ -107,6 +123,8 @@ pub inline fn Trails.leave(edit self) {
 // Takes the next group that hasn't been used since this last looked at it. It only looks at a few,
 // so that no load takes long.
 fn Trails.assign_group(edit self, stretch: Size) {
+  require stretch < @group_of.size
+
   @waiting = none
   for _ in 0..8 {
     @last_group = (@last_group + 1) % @groups.size
@@ -119,7 +137,7 @@ fn Trails.assign_group(edit self, stretch: Size) {
 
 inline fn stop_at(words: [Int], address: Size) -> Stop {
   offset = address % line_words
-  more_lines = (offset + header.object_size(words[address]) - 1) / line_words
+  more_lines = (offset + header.object_size(words.get(address) else 0) - 1) / line_words
   u32.wrap(address - offset + min(more_lines, line_words - 1))
 }
 
