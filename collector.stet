@@ -97,8 +97,8 @@ fn Heap.pause_to_start_marking(edit self) -> Int {
   }
 
   // The last cycle's leads may be to objects that have gone.
-  @scout = Scout {}
-  @scout_from_top()
+  @scout = Scout()
+  @scout.start_from_top(@unscanned)
   1 + @roots.words.size
 }
 
@@ -133,7 +133,7 @@ inline fn Heap.scan_next_object(edit self) -> Int {
   head = @words[address]
   bitmap.set_run(edit @marks, address, header.object_size(head))
   count = header.reference_count(head)
-  if count <= few_references {
+  if count <= scout.few_references {
     for position in address + 1..address + 1 + count {
       word = @words[position]
       if tags.needs_repair(word, @bad_mask) { @words[position] = @trace(word) }
@@ -144,10 +144,25 @@ inline fn Heap.scan_next_object(edit self) -> Int {
       @trace_batch(start, min(start + batch_size, end))
     }
 
-    @scout_from_top()
+    @scout.start_from_top(@unscanned)
   }
 
   1 + count + header.object_size(head) / bitmap.block_size
+}
+
+inline fn Heap.keep_scout_ahead(edit self) {
+  claim never panics
+  claim identical(Heap { ..self, scout: old @scout }, old self)
+
+  @scout.keep_ahead(Terrain {
+    words: @words,
+    marks: @marks,
+    unscanned: @unscanned,
+    forwarding: @forwarding,
+    good_color: @good_color,
+    stale_color: @stale_color,
+    bad_mask: @bad_mask,
+  })
 }
 
 // Does what `trace` would for each of these fields. A wide object makes for the longest steps, so

@@ -2,14 +2,15 @@
 
 pub module
 
-part collector, relocation, scouting
+part collector, relocation
 
 import ./parts/bitmap
 import ./parts/forwarding { Forwarding }
 import ./parts/header
 import ./parts/memory
-import ./parts/pages { Pages, Region }
+import ./parts/pages { Pages, Region, page_start }
 import ./parts/roots { Roots }
+import ./parts/scout { Scout, Terrain }
 import ./parts/tags { Address, Color }
 import ./parts/trails { Trails }
 
@@ -86,7 +87,7 @@ pub unique type Heap {
   marks: List<u64>,
   // The addresses of the marked objects whose references haven't been followed yet.
   unscanned: List<Int>,
-  scout: Scout = Scout {},
+  scout: Scout = Scout(),
   // How far selection has got, and how many free pages it has taken.
   next_page: Int = 0,
   survivor_pages: Int = 0,
@@ -96,6 +97,9 @@ pub unique type Heap {
   totals: Totals = Totals {},
 }
   claim @bad_mask == tags.bad_mask_for(@good_color)
+  claim @words.size == page_start(@pages.count, @pages.words_each)
+  claim @marks.size * bitmap.block_size == @words.size
+  claim @forwarding.page_count() == @pages.count and @forwarding.words_each() == @pages.words_each
 
 // Makes an empty heap of `page_count * page_words` words, of 8 bytes each.
 pub fn Heap.new(page_count: PageCount, page_words: PageWords = 4096) -> Heap {

@@ -9,7 +9,7 @@ import ./memory
 import ./pages { PageWords, page_of, page_start }
 
 // Describes 64 words: which of them were live, and where the first of those goes.
-data Block { live: u64 = 0, destination: Int = 0 }
+data Block { live: u64 = 0, destination: Size = 0 }
 
 const no_table = -1
 
