@@ -2,13 +2,13 @@
 
 pub module
 
-part collector, relocation
+part collector, relocation, model, proofs/room, proofs/operations
 
-import ./parts/bitmap
+import ./parts/bitmap { is_set }
 import ./parts/forwarding { Forwarding }
 import ./parts/header
 import ./parts/memory
-import ./parts/pages { Pages, Region, page_start }
+import ./parts/pages { Pages, Region, page_of, page_start }
 import ./parts/roots { Roots }
 import ./parts/scout { Scout, Terrain }
 import ./parts/tags { Address, Color }
@@ -95,6 +95,11 @@ pub unique type Heap {
   pages_emptied: Int = 0,
   next_offset: Int = 0,
   totals: Totals = Totals {},
+  // The rest is only for proofs, and takes no time or memory. See model.stet.
+  model: ProofOnly<Model> = proof_only(Model { objects: [], roots: [] }),
+  places: ProofOnly<List<Place>> = proof_only([]),
+  // The address of the object that marking is in the middle of, or -1.
+  scanning: ProofOnly<Int> = proof_only(-1),
 }
   claim @bad_mask == tags.bad_mask_for(@good_color)
   claim @words.size == page_start(@pages.count, @pages.words_each)
@@ -103,6 +108,8 @@ pub unique type Heap {
 
 // Makes an empty heap of `page_count * page_words` words, of 8 bytes each.
 pub fn Heap.new(page_count: PageCount, page_words: PageWords = 4096) -> Heap {
+  claim result.is_sound() and result.model == Model { objects: [], roots: [] }
+
   word_count = page_count * page_words
   Heap {
     words: memory.mapped(word_count, 0),
@@ -123,11 +130,21 @@ pub fn Heap.report(self) -> Report {
 // Makes an object whose references are empty and whose values are 0. It takes one more word than
 // it has fields. It never runs the collector, so Refs stay good, and a full heap is a failure.
 pub fn Heap.allocate(edit self, references: Size, values: Size) -> Ref fails AllocationError {
+  claim @model == if succeeds { (old @model).with_blank(references, values) } else { old @model }
+  claim if (old self).is_sound() { @follows(old self) }
+  claim if (old self).is_sound() and succeeds { @holds(result, old @model.objects.size) }
+
   size = 1 + references + values
   if size > @pages.words_each { fail :larger_than_a_page }
-  address = @new_objects.carve(size) else @find_room(size)
+  address = @carve_new(size) else @find_room(size)
+  spec before = @state()
   @words[address] = header.pack(references, size)
   @words[address + 1..address + size].fill(0)
+  @model = proof_only(@model.with_blank(references, values))
+  @places = proof_only(@places + [new_place(address, size, @phase)])
+  proof if before.is_consistent() and before.is_spare(address, size) {
+    adding_an_object(before, @state(), address, references, values)
+  }
 
   // That's where the next objects will go.
   memory.prefetch_run(@words, address + size + memory.line_words, 4 * memory.line_words)
@@ -135,15 +152,41 @@ pub fn Heap.allocate(edit self, references: Size, values: Size) -> Ref fails All
 }
 
 fn Heap.find_room(edit self, size: Size) -> Int fails AllocationError {
+  proved require size > 0
+  claim if (old self).is_sound() { @follows(old self) }
+  claim if (old self).is_sound() and succeeds { @state().is_spare(result, size) }
+
   if @pages.free_count() <= reserved_pages {
-    if @survivors.carve(size) is some(address) { return address }
+    if @carve_beside_survivors(size) is some(address) { return address }
     @is_cycle_due = true
     fail :out_of_memory
   }
 
+  spec before = @state()
   @new_objects = @pages.open()
+  proof if before.is_consistent() { opening_a_page(before, @state(), @new_objects) }
   if @phase is :idle and @pages.free_count() <= @due_at_free_pages { @is_cycle_due = true }
-  @new_objects.carve(size) else panic("an object fits in an empty page")
+  @carve_new(size) else panic("an object fits in an empty page")
+}
+
+inline fn Heap.carve_new(edit self, size: Size) -> Int? {
+  proved require size > 0
+  claim if (old @state()).is_consistent() { @state().has_carved(result, size) }
+
+  spec before = @state()
+  address = @new_objects.carve(size)
+  proof if before.is_consistent() and address is some(at) { carving(before, @state(), at, size) }
+  address
+}
+
+fn Heap.carve_beside_survivors(edit self, size: Size) -> Int? {
+  proved require size > 0
+  claim if (old @state()).is_consistent() { @state().has_carved(result, size) }
+
+  spec before = @state()
+  address = @survivors.carve(size)
+  proof if before.is_consistent() and address is some(at) { carving(before, @state(), at, size) }
+  address
 }
 
 // Returns the object that a reference field refers to, or none if it's empty.
@@ -179,7 +222,13 @@ pub fn Heap.store(edit self, object: Ref, field: Size, target: Ref?) {
   if target is some(linked) and not @is_index(object) { @trails.link(@words, linked.address) }
 }
 
-pub fn Heap.value(self, object: Ref, field: Size) -> Int { @words[@value_position(object, field)] }
+pub fn Heap.value(self, object: Ref, field: Size) -> Int {
+  claim if @is_sound() and @is_in_hand(object) {
+    result == @model.object(@id_of(object)).values.get(field)
+  }
+
+  @words[@value_position(object, field)]
+}
 
 pub fn Heap.set_value(edit self, object: Ref, field: Size, value: Int) {
   // The value reads back, and no other word changes.
@@ -188,12 +237,37 @@ pub fn Heap.set_value(edit self, object: Ref, field: Size, value: Int) {
     at == @value_position(object, field) or @words[at] == (old @words)[at]
   }
 
+  spec id = (old self).id_of(object)
+  claim @model == (old @model).with_value(id, field, value)
+  claim if (old self).is_sound() and (old self).is_in_hand(object) { @follows(old self) }
+
+  spec before = @state()
   @words[@value_position(object, field)] = value
+  @model = proof_only(@model.with_value(id, field, value))
+  proof if (old self).is_sound() and (old self).is_in_hand(object) {
+    writing_a_value(before, @state(), id, field, value)
+  }
 }
 
-pub fn Heap.reference_count(self, object: Ref) -> Int { header.reference_count(@header_of(object)) }
+pub fn Heap.reference_count(self, object: Ref) -> Int {
+  claim if @is_sound() and @is_in_hand(object) {
+    result == @model.object(@id_of(object)).references.size
+  } by {
+    reading_a_header(@state(), @id_of(object))
+  }
 
-pub fn Heap.value_count(self, object: Ref) -> Int { header.value_count(@header_of(object)) }
+  header.reference_count(@header_of(object))
+}
+
+pub fn Heap.value_count(self, object: Ref) -> Int {
+  claim if @is_sound() and @is_in_hand(object) {
+    result == @model.object(@id_of(object)).values.size
+  } by {
+    reading_a_header(@state(), @id_of(object))
+  }
+
+  header.value_count(@header_of(object))
+}
 
 pub fn Heap.add_root(edit self, target: Ref?) -> Root { @roots.add(@word_for(target)) }
 

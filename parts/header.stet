@@ -3,7 +3,10 @@
 
 pub type WordCount = Int where 0 <= it < 1 << 31
 
+pub spec fn packed(references: Int, size: Int) -> Int { size * (1 << 32) + references }
+
 pub fn pack(references: WordCount, size: WordCount) -> Int {
+  claim result == packed(references, size)
   claim reference_count(result) == references and object_size(result) == size
 
   (size << 32) | references

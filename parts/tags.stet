@@ -19,7 +19,10 @@ pub table Color | bit: Int {
   remapped      | 0b100
 }
 
+pub spec fn word_for(address: Int, color: Color) -> Int { 8 * address + color.bit }
+
 pub fn tagged(address: Address, color: Color) -> Int {
+  claim result == word_for(address, color)
   claim result != null
   claim address_of(result) == address
   claim every other: Color { has_color(result, other) == (other == color) }
