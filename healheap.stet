@@ -218,7 +218,22 @@ pub inline fn Heap.load(edit self, object: Ref, field: Size) -> Ref? {
 }
 
 pub fn Heap.store(edit self, object: Ref, field: Size, target: Ref?) {
-  @words[@reference_position(object, field)] = @word_for(target)
+  spec id = (old self).id_of(object)
+  spec target_id = (old self).id_of(target)
+  spec is_valid =
+    (old self).is_sound() and (old self).is_in_hand(object) and (old self).is_in_hand(target)
+  claim @model == (old @model).with_reference(id, field, target_id)
+  claim if is_valid { @follows(old self) }
+  claim not tags.needs_repair(@words[object.address + 1 + field], @bad_mask)
+
+  spec before = @state()
+  word = @word_for(target)
+  @words[@reference_position(object, field)] = word
+  @model = proof_only(@model.with_reference(id, field, target_id))
+  proof if is_valid {
+    writing_a_reference(before, @state(), id, field, word, target_id)
+  }
+
   if target is some(linked) and not @is_index(object) { @trails.link(@words, linked.address) }
 }
 
@@ -269,7 +284,21 @@ pub fn Heap.value_count(self, object: Ref) -> Int {
   header.value_count(@header_of(object))
 }
 
-pub fn Heap.add_root(edit self, target: Ref?) -> Root { @roots.add(@word_for(target)) }
+pub fn Heap.add_root(edit self, target: Ref?) -> Root {
+  spec id = (old self).id_of(target)
+  spec is_valid = (old self).is_sound() and (old self).is_in_hand(target)
+  claim @model.objects == old @model.objects
+  claim if is_valid { @follows(old self) }
+  claim if is_valid {
+    @held_by(result) == id and @has_other_roots_of(old self, result)
+  }
+
+  spec before = @state()
+  root = @roots.add(@word_for(target))
+  @model = proof_only(Model { ..@model, roots: @model.roots + [id] })
+  proof if is_valid { changing_roots(before, @state()) }
+  root
+}
 
 pub fn Heap.load_root(edit self, root: Root) -> Ref? {
   @trails.leave()
@@ -284,10 +313,28 @@ pub fn Heap.load_root(edit self, root: Root) -> Ref? {
 }
 
 pub fn Heap.store_root(edit self, root: Root, target: Ref?) {
-  @roots.set(@roots.position_of(root), @word_for(target))
+  spec id = (old self).id_of(target)
+  spec is_valid = (old self).is_sound() and (old self).is_in_hand(target)
+  claim @model.objects == old @model.objects
+  claim if is_valid { @follows(old self) }
+  claim if is_valid { @held_by(root) == id and @has_other_roots_of(old self, root) }
+
+  spec before = @state()
+  position = @roots.position_of(root)
+  @roots.set(position, @word_for(target))
+  @model = proof_only(@model.with_root(position, id))
+  proof if is_valid { changing_roots(before, @state()) }
 }
 
-pub fn Heap.remove_root(edit self, root: Root) { @roots.remove(root) }
+pub fn Heap.remove_root(edit self, root: Root) {
+  claim @model.objects == old @model.objects
+  claim if (old self).is_sound() { @follows(old self) and @has_other_roots_of(old self, root) }
+
+  spec before = @state()
+  @model = proof_only(Model { ..@model, roots: roots.closed_up(@model.roots, @roots.find(root)) })
+  @roots.remove(root)
+  proof if before.is_consistent() { changing_roots(before, @state()) }
+}
 
 fn Heap.address_of(self, object: Ref) -> Address {
   if object.turn != @turn {

@@ -92,6 +92,13 @@ spec fn Heap.id_of(self, object: Ref?) -> Int {
 // Every Ref that this heap has returned is in hand, until the collector is next called.
 spec fn Heap.is_in_hand(self, object: Ref?) -> Bool { @holds(object, @id_of(object)) }
 
+// The number of the object that a Root holds.
+spec fn Heap.held_by(self, root: Root) -> Int { @state().root(@roots.find(root)) }
+
+spec fn Heap.has_other_roots_of(self, before: Heap, changed: Root) -> Bool {
+  every root: Root { root == changed or @held_by(root) == before.held_by(root) }
+}
+
 // Whether the heap is sound, and each Ref that was in hand is still for the same object.
 spec fn Heap.follows(self, before: Heap) -> Bool {
   @is_sound() and @turn == before.turn and @state().keeps_hold(before.state())
@@ -119,6 +126,18 @@ spec fn Model.with_value(self, id: Int, field: Int, value: Int) -> Model {
   if not (0 <= field < object.values.size) { return self }
   values = object.values.with_item_at(field, value)
   Model { ..self, objects: @objects.with_item_at(id, Object { ..object, values }) }
+}
+
+spec fn Model.with_reference(self, id: Int, field: Int, target: Int) -> Model {
+  object = @objects.get(id) else return self
+  if not (0 <= field < object.references.size) { return self }
+  references = object.references.with_item_at(field, target)
+  Model { ..self, objects: @objects.with_item_at(id, Object { ..object, references }) }
+}
+
+spec fn Model.with_root(self, position: Int, target: Int) -> Model {
+  if not (0 <= position < @roots.size) { return self }
+  Model { ..self, roots: @roots.with_item_at(position, target) }
 }
 
 // This holds in the middle of a pause or a scan too.

@@ -70,3 +70,55 @@ proof fn writing_a_value(before: State, after: State, id: Int, field: Size, valu
   unfold before.is_consistent()
   unfold after.is_consistent()
 }
+
+proof fn writing_a_reference(
+  before: State,
+  after: State,
+  id: Int,
+  field: Int,
+  word: Int,
+  target: Int,
+) {
+  spec position = before.place(id).at + 1 + field
+  spec model = before.model.with_reference(id, field, target)
+
+  require before.is_consistent() and before.place(id).is_kept
+  require 0 <= field < before.object(id).references.size and 0 <= position < before.words.size
+  require before.refers(word, target) and before.is_good(word)
+  require after == State { ..before, model, words: before.words.with_item_at(position, word) }
+
+  claim after.is_consistent()
+
+  unfold before.is_consistent()
+  prove before.is_stored(id)
+  prove every other in 0..after.places.size { after.is_stored(other) } by {
+    prove before.is_stored(other)
+      and (other == id or are_apart(before.place(id), before.place(other)))
+  }
+
+  prove every other in 0..after.places.size { after.is_linked(other) } by {
+    prove before.is_linked(other)
+      and before.is_stored(other)
+      and (other == id or are_apart(before.place(id), before.place(other)))
+  }
+
+  prove every other in 0..after.places.size { after.is_tracked(other) } by {
+    prove before.is_tracked(other)
+  }
+
+  marks_keep_their_objects(before, after)
+  unfold after.is_consistent()
+}
+
+proof fn changing_roots(before: State, after: State) {
+  spec model = Model { ..before.model, roots: after.model.roots }
+
+  require before.is_consistent() and after == State { ..before, model, roots: after.roots }
+  require after.roots.size == model.roots.size
+  require every position, word in after.roots { before.refers(word, after.root(position)) }
+
+  claim after.is_consistent()
+
+  unfold before.is_consistent()
+  unfold after.is_consistent()
+}
