@@ -51,6 +51,14 @@ fn Heap.finish_cycle(edit self) {
 
 // Returns a word of the good color, to replace one that failed a load's bit test.
 fn Heap.repair(edit self, word: Int) -> Int {
+  spec id = (old @state()).referent(word)
+  spec is_valid = (old @state()).is_consistent() and (old @state()).has_doubt_about(word, id)
+  claim not tags.needs_repair(result, @bad_mask)
+  claim if is_valid {
+    @state().has_repaired(result, id) and @state().keeps_hold(old @state())
+  }
+
+  proof if is_valid { following_a_word(@state(), word, id) }
   @totals.repairs += 1
   var address = tags.address_of(word)
   if @forwarded(word) is some(new_address) {
@@ -117,9 +125,20 @@ inline fn Heap.address_to_mark(edit self, word: Int) -> Int {
 
 // This doesn't read the object, so only its first word is marked until it's scanned.
 inline fn Heap.mark(edit self, address: Int) {
+  spec before = old @state()
+  spec id = before.id_at(address)
+  spec is_valid = before.is_consistent()
+    and old @phase is :marking
+    and before.is_at(id, address)
+    and before.is_undecided(before.page(address))
+  claim if is_valid {
+    @state().is_consistent() and @state().is_ready(id) and @state().keeps_hold(before)
+  }
+
   if bitmap.has(@marks, address) { return }
   bitmap.set(edit @marks, address)
   @unscanned.push(address)
+  proof if is_valid { marking_an_object(before, @state(), id) }
 }
 
 // Each of the functions that `step` calls does one piece of work, and returns its size in words.

@@ -2,7 +2,7 @@
 
 pub module
 
-part collector, relocation, model, proofs/room, proofs/operations
+part collector, relocation, model, proofs/room, proofs/operations, proofs/loads
 
 import ./parts/bitmap { is_set }
 import ./parts/forwarding { Forwarding }
@@ -191,6 +191,13 @@ fn Heap.carve_beside_survivors(edit self, size: Size) -> Int? {
 
 // Returns the object that a reference field refers to, or none if it's empty.
 pub inline fn Heap.load(edit self, object: Ref, field: Size) -> Ref? {
+  // It returns the one copy of the object that the model's field refers to.
+  spec id = (old self).id_of(object)
+  spec target_id = (old @model).reference(id, field)
+  spec is_valid = (old self).is_sound() and (old self).is_in_hand(object)
+  claim @model == old @model
+  claim if is_valid { @follows(old self) and @holds(result, target_id) }
+
   // Afterward the field passes the bit test. If it did before, the load changes nothing but what
   // will be prefetched.
   spec at = object.address + 1 + field
@@ -202,10 +209,16 @@ pub inline fn Heap.load(edit self, object: Ref, field: Size) -> Ref? {
   position = @reference_position(object, field)
   is_index = @is_index(object)
   var word = @words[position]
+  proof if is_valid { reading_a_reference(@state(), id, field) }
   if tags.needs_repair(word, @bad_mask) {
     word = @repair(word)
+    spec before = @state()
     @words[position] = word
+    proof if is_valid { healing_a_field(before, @state(), id, field, word) }
   }
+
+  prove if is_valid { @state().keeps_hold(old @state()) }
+  prove if is_valid { @follows(old self) }
 
   target = try @ref_to(word)
   if is_index {
@@ -301,12 +314,26 @@ pub fn Heap.add_root(edit self, target: Ref?) -> Root {
 }
 
 pub fn Heap.load_root(edit self, root: Root) -> Ref? {
+  spec id = (old self).held_by(root)
+  claim @model == old @model and @has_roots_of(old self)
+  claim if (old self).is_sound() { @follows(old self) and @holds(result, id) }
+
+  // The bit test is as for a field.
+  spec at = (old @roots).find(root)
+  claim not tags.needs_repair(@roots.words[at], @bad_mask)
+  claim if not tags.needs_repair(old @roots.words[at], old @bad_mask) {
+    identical(Heap { ..self, trails: old @trails }, old self)
+  }
+
   @trails.leave()
   position = @roots.position_of(root)
   var word = @roots.words[position]
+  proof if (old self).is_sound() { reading_a_root(@state(), position) }
   if tags.needs_repair(word, @bad_mask) {
     word = @repair(word)
+    spec before = @state()
     @roots.set(position, word)
+    proof if (old self).is_sound() { healing_a_root(before, @state(), position, word) }
   }
 
   @ref_to(word)

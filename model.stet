@@ -86,7 +86,7 @@ spec fn Heap.holds(self, object: Ref?, id: Int) -> Bool {
 // The number of the object that a Ref is for.
 spec fn Heap.id_of(self, object: Ref?) -> Int {
   ref = object else return nobody
-  @places.find_where(place => place.is_kept and place.at == ref.address) else nobody
+  @state().id_at(ref.address)
 }
 
 // Every Ref that this heap has returned is in hand, until the collector is next called.
@@ -94,6 +94,10 @@ spec fn Heap.is_in_hand(self, object: Ref?) -> Bool { @holds(object, @id_of(obje
 
 // The number of the object that a Root holds.
 spec fn Heap.held_by(self, root: Root) -> Int { @state().root(@roots.find(root)) }
+
+spec fn Heap.has_roots_of(self, before: Heap) -> Bool {
+  every root: Root { @held_by(root) == before.held_by(root) }
+}
 
 spec fn Heap.has_other_roots_of(self, before: Heap, changed: Root) -> Bool {
   every root: Root { root == changed or @held_by(root) == before.held_by(root) }
@@ -157,7 +161,8 @@ spec fn State.is_consistent(self) -> Bool {
 }
 
 spec fn State.has_shape(self) -> Bool {
-  @words.size == @start(@pages.count)
+  @words.size <= 1 << 48
+    and @words.size == @start(@pages.count)
     and @marks.size * bitmap.block_size == @words.size
     and @forwarding.page_count() == @pages.count
     and @forwarding.words_each() == @pages.words_each
@@ -270,12 +275,13 @@ spec fn State.is_linked(self, id: Int) -> Bool {
 spec fn State.refers(self, word: Int, id: Int) -> Bool {
   if id == nobody { return word == tags.null }
   Place { is_kept, at, was, .. } = @place(id)
-  is_kept
-    and ((word == tags.word_for(at, @good_color) and @is_ready(id))
-      or (word == tags.word_for(at, :remapped) and @phase is :marking)
-      or (word == tags.word_for(was, @stale_color)
-        and was >= 0
-        and @phase is not :releasing | :selecting))
+  if word == tags.word_for(at, @good_color) { return @is_ready(id) }
+  is_stale = was >= 0 and word == tags.word_for(was, @stale_color)
+  is_kept and match @phase {
+    :marking => @is_undecided(@page(at)) and (is_stale or word == tags.word_for(at, :remapped))
+    :releasing | :selecting => false
+    :relocating | :idle => is_stale
+  }
 }
 
 // A dispatcher may have it in hand, since this cycle will neither miss it nor move it from under
@@ -308,6 +314,10 @@ spec fn Place.avoids(self, start: Int, size: Int) -> Bool {
 spec fn new_place(at: Int, size: Int, phase: Phase) -> Place {
   was = if phase is :releasing | :selecting { at } else { -1 }
   Place { is_kept: true, size, at, to: at, was }
+}
+
+spec fn State.places_with(self, id: Int, place: Place) -> [Place] {
+  if 0 <= id < @places.size { @places.with_item_at(id, place) } else { @places }
 }
 
 // Marks.
@@ -356,6 +366,17 @@ spec fn State.is_marked_object(self, address: Int) -> Bool {
   is_set(@marks, address) and any id in 0..@places.size { @is_at(id, address) }
 }
 
+spec fn State.id_at(self, address: Int) -> Int {
+  @places.find_where(place => place.is_kept and place.at == address) else nobody
+}
+
+// The number of the object that a word refers to.
+spec fn State.referent(self, word: Int) -> Int {
+  opaque
+
+  range_list(0, @places.size).find_where(id => @refers(word, id)) else nobody
+}
+
 spec fn State.is_at(self, id: Int, address: Int) -> Bool {
   @place(id).is_kept and @place(id).at == address
 }
@@ -370,6 +391,10 @@ spec fn State.object(self, id: Int) -> Object { @model.object(id) }
 
 spec fn Model.object(self, id: Int) -> Object {
   @objects.get(id) else Object { references: [], values: [] }
+}
+
+spec fn Model.reference(self, id: Int, field: Int) -> Int {
+  @object(id).references.get(field) else nobody
 }
 
 spec fn State.root(self, position: Int) -> Int { @model.roots.get(position) else nobody }

@@ -107,10 +107,28 @@ fn Heap.move_object(edit self, from: Int) -> Int {
     @words[at] == (old @words)[if start <= at < start + result { from + at - start } else { at }]
   }
 
+  // That room was the object's alone, so the heap still has one faithful copy of everything.
+  spec before = old @state()
+  spec id = before.id_at(from)
+  spec place = before.place(id)
+  spec is_valid = before.is_consistent()
+    and old @phase is :relocating
+    and before.is_at(id, from)
+    and place.to != from
+  claim @places == before.places_with(id, Place { ..place, at: place.to })
+  claim if is_valid { @state().is_consistent() and @state().keeps_hold(before) }
+
+  proof if is_valid {
+    reading_a_header(before, id)
+    finding_its_room(before, id)
+  }
+
   to = @forwarding.new_address(from) else panic("a page that's being emptied has a table")
   size = header.object_size(@words[from])
   @words.copy_items(from, to, size)
   bitmap.clear_run(edit @marks, from, size)
+  @places = proof_only(before.places_with(id, Place { ..place, at: place.to }))
+  proof if is_valid { moving_an_object(before, @state(), id) }
   size
 }
 
