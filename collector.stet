@@ -153,10 +153,7 @@ inline fn Heap.scan_next_object(edit self) -> Int {
   bitmap.set_run(edit @marks, address, header.object_size(head))
   count = header.reference_count(head)
   if count <= scout.few_references {
-    for position in address + 1..address + 1 + count {
-      word = @words[position]
-      if tags.needs_repair(word, @bad_mask) { @words[position] = @trace(word) }
-    }
+    @trace_fields(address + 1, address + 1 + count)
   } else {
     end = address + 1 + count
     for start in address + 1..end by batch_size {
@@ -184,24 +181,34 @@ inline fn Heap.keep_scout_ahead(edit self) {
   })
 }
 
-// Does what `trace` would for each of these fields. A wide object makes for the longest steps, so
-// this goes in three passes, each of which prefetches for the next.
+// Does what `trace_fields` would. A wide object makes for the longest steps, so this goes in three
+// passes, each of which prefetches for the next.
 fn Heap.trace_batch(edit self, start: Size, end: Size) {
   for position in end..end + batch_size by 8 { @words.prefetch(position) }
   for word in @words[start..end] { @forwarding.prefetch(tags.address_of(word)) }
 
-  var addresses = [0; batch_size], count = 0
+  var addresses = [-1; batch_size]
   for position in start..end {
     word = @words[position]
     if not tags.needs_repair(word, @bad_mask) { continue }
     address = @address_to_mark(word)
     @marks.prefetch(address / bitmap.block_size)
-    @words[position] = tags.tagged(address, @good_color)
-    addresses[count] = address
-    count += 1
+    addresses[position - start] = address
   }
 
-  for address in addresses[..count] { @mark(address) }
+  for position in start..end {
+    address = addresses[position - start]
+    if address == -1 { continue }
+    @mark(address)
+    @words[position] = tags.tagged(address, @good_color)
+  }
+}
+
+inline fn Heap.trace_fields(edit self, start: Int, end: Int) {
+  for position in start..end {
+    word = @words[position]
+    if tags.needs_repair(word, @bad_mask) { @words[position] = @trace(word) }
+  }
 }
 
 // Marking has repaired every reachable reference, so nothing needs the last cycle's tables now.
