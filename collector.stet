@@ -89,7 +89,11 @@ fn Heap.set_good_color(edit self, color: Color) {
 }
 
 fn Heap.pause_to_start_marking(edit self) -> Int {
-  claim @words == old @words
+  // It touches no object, table or trail, and of the marks, only those of the roots' objects.
+  claim @words == old @words and @forwarding == old @forwarding and @trails == old @trails
+  claim @state().marks_only_roots_since(old @state()) and result == 1 + @roots.words.size
+  claim if (old self).is_sound() and old @phase is :idle { @is_sound() }
+  claim @has_roots_of(old self)
 
   @phase = :marking
   @is_cycle_due = false
@@ -99,9 +103,26 @@ fn Heap.pause_to_start_marking(edit self) -> Int {
   @pages.begin_cycle()
   @new_objects = Region {}
   @survivors = Region {}
+  spec is_valid = (old self).is_sound() and old @phase is :idle
+  proof if is_valid { beginning_a_cycle(old @state(), @state()) }
   for position in 0..@roots.words.size {
+    invariant @roots.words.size == old @roots.words.size
+    invariant every root: Root { @roots.find(root) == (old @roots).find(root) }
+    invariant @marks.size == old @marks.size and @unscanned.size <= old @unscanned.size + position
+    invariant only_roots_are_marked(old @marks, @marks, @roots.words[..position])
+    invariant if is_valid { @state().is_consistent() }
+    invariant if is_valid {
+      every at in 0..position { @state().is_good(@roots.words[at]) }
+    }
+
     word = @roots.words[position]
-    if tags.needs_repair(word, @bad_mask) { @roots.set(position, @trace(word)) }
+    proof if is_valid { reading_a_root(@state(), position) }
+    if tags.needs_repair(word, @bad_mask) {
+      traced = @trace(word)
+      spec before = @state()
+      @roots.set(position, traced)
+      proof if is_valid { healing_a_root(before, @state(), position, traced) }
+    }
   }
 
   // The last cycle's leads may be to objects that have gone.
@@ -112,12 +133,28 @@ fn Heap.pause_to_start_marking(edit self) -> Int {
 
 // Marks a reference's object, and returns the reference in the good color.
 inline fn Heap.trace(edit self, word: Int) -> Int {
+  spec id = (old @state()).referent(word)
+  spec is_valid = (old @state()).is_consistent()
+    and old @phase is :marking
+    and (old @state()).has_doubt_about(word, id)
+  claim if is_valid { @state().has_repaired(result, id) }
+  claim only_roots_are_marked(old @marks, @marks, [result])
+    and @unscanned.size <= old @unscanned.size + 1
+
   address = @address_to_mark(word)
   @mark(address)
   tags.tagged(address, @good_color)
 }
 
 inline fn Heap.address_to_mark(edit self, word: Int) -> Int {
+  spec before = old @state()
+  spec id = before.referent(word)
+  spec is_valid =
+    before.is_consistent() and old @phase is :marking and before.has_doubt_about(word, id)
+  claim if is_valid { before.can_mark(result) and before.id_at(result) == id }
+  claim @state() == before
+
+  proof if is_valid { following_a_word(before, word, id) }
   new_address = @forwarded(word) else return tags.address_of(word)
   @totals.forwarded_by_marking += 1
   new_address
@@ -127,12 +164,13 @@ inline fn Heap.address_to_mark(edit self, word: Int) -> Int {
 inline fn Heap.mark(edit self, address: Int) {
   spec before = old @state()
   spec id = before.id_at(address)
-  spec is_valid = before.is_consistent()
-    and old @phase is :marking
-    and before.is_at(id, address)
-    and before.is_undecided(before.page(address))
+  spec is_valid = before.is_consistent() and before.can_mark(address)
   claim if is_valid {
     @state().is_consistent() and @state().is_ready(id) and @state().keeps_hold(before)
+  }
+
+  claim every word in 0..@words.size {
+    is_set(@marks, word) == (word == address or is_set(old @marks, word))
   }
 
   if bitmap.has(@marks, address) { return }
@@ -143,26 +181,39 @@ inline fn Heap.mark(edit self, address: Int) {
 
 // Each of the functions that `step` calls does one piece of work, and returns its size in words.
 inline fn Heap.scan_next_object(edit self) -> Int {
+  spec is_valid = (old self).is_sound() and old @phase is :marking
+  claim if is_valid { @is_sound() }
+
   address = @unscanned.pop() else {
     @phase = :releasing
+    @places = proof_only((old @state()).places_once_marked())
+    proof if is_valid { ending_marking(old @state(), @state()) }
     return 1
   }
 
+  @scanning = proof_only(address)
+  proof if is_valid { finding_an_unscanned_object(old @state(), address) }
   @keep_scout_ahead()
   head = @words[address]
   bitmap.set_run(edit @marks, address, header.object_size(head))
+  proof if is_valid { beginning_a_scan(old @state(), @state(), address) }
   count = header.reference_count(head)
   if count <= scout.few_references {
     @trace_fields(address + 1, address + 1 + count)
   } else {
     end = address + 1 + count
     for start in address + 1..end by batch_size {
+      invariant if is_valid { @state().is_scanned_up_to(start) }
+
       @trace_batch(start, min(start + batch_size, end))
     }
 
     @scout.start_from_top(@unscanned)
   }
 
+  spec scanned = @state()
+  @scanning = proof_only(-1)
+  proof if is_valid { ending_a_scan(scanned, @state()) }
   1 + count + header.object_size(head) / bitmap.block_size
 }
 
@@ -184,12 +235,24 @@ inline fn Heap.keep_scout_ahead(edit self) {
 // Does what `trace_fields` would. A wide object makes for the longest steps, so this goes in three
 // passes, each of which prefetches for the next.
 fn Heap.trace_batch(edit self, start: Size, end: Size) {
+  proved require end - start <= batch_size
+  spec is_valid =
+    (old @state()).is_scanned_up_to(start) and start <= end <= (old @state()).end_of_scan()
+  claim if is_valid { @state().is_scanned_up_to(end) }
+
   for position in end..end + batch_size by 8 { @words.prefetch(position) }
   for word in @words[start..end] { @forwarding.prefetch(tags.address_of(word)) }
 
   var addresses = [-1; batch_size]
   for position in start..end {
+    invariant @state() == old @state()
+    invariant every at in position - start..batch_size { addresses[at] == -1 }
+    invariant if is_valid {
+      every at in start..position { @state().needs_marking(at, addresses[at - start]) }
+    }
+
     word = @words[position]
+    proof if is_valid { scanning_a_field(@state(), position) }
     if not tags.needs_repair(word, @bad_mask) { continue }
     address = @address_to_mark(word)
     @marks.prefetch(address / bitmap.block_size)
@@ -197,17 +260,37 @@ fn Heap.trace_batch(edit self, start: Size, end: Size) {
   }
 
   for position in start..end {
+    invariant if is_valid { @state().is_scanned_up_to(position) }
+    invariant if is_valid {
+      every at in position..end { @state().needs_marking(at, addresses[at - start]) }
+    }
+
     address = addresses[position - start]
     if address == -1 { continue }
     @mark(address)
+    spec before = @state()
     @words[position] = tags.tagged(address, @good_color)
+    proof if is_valid {
+      healing_while_scanning(before, @state(), position, @words[position])
+    }
   }
 }
 
 inline fn Heap.trace_fields(edit self, start: Int, end: Int) {
+  spec is_valid =
+    (old @state()).is_scanned_up_to(start) and start <= end <= (old @state()).end_of_scan()
+  claim if is_valid { @state().is_scanned_up_to(end) }
+
   for position in start..end {
+    invariant if is_valid { @state().is_scanned_up_to(position) }
+
     word = @words[position]
-    if tags.needs_repair(word, @bad_mask) { @words[position] = @trace(word) }
+    proof if is_valid { scanning_a_field(@state(), position) }
+    if not tags.needs_repair(word, @bad_mask) { continue }
+    traced = @trace(word)
+    spec before = @state()
+    @words[position] = traced
+    proof if is_valid { healing_while_scanning(before, @state(), position, traced) }
   }
 }
 

@@ -2,7 +2,7 @@
 
 pub module
 
-part collector, relocation, model, proofs/room, proofs/operations, proofs/loads
+part collector, relocation, model, proofs/room, proofs/operations, proofs/loads, proofs/marking
 
 import ./parts/bitmap { is_set }
 import ./parts/forwarding { Forwarding }

@@ -144,6 +144,18 @@ spec fn Model.with_root(self, position: Int, target: Int) -> Model {
   Model { ..self, roots: @roots.with_item_at(position, target) }
 }
 
+spec fn State.marks_only_roots_since(self, before: State) -> Bool {
+  only_roots_are_marked(before.marks, @marks, @roots)
+    and @unscanned.size <= before.unscanned.size + @roots.size
+}
+
+spec fn only_roots_are_marked(before: [u64], after: [u64], roots: [Int]) -> Bool {
+  every word in 0..after.size * bitmap.block_size {
+    is_set(after, word) == is_set(before, word)
+      or (is_set(after, word) and any root in roots { root / 8 == word })
+  }
+}
+
 // This holds in the middle of a pause or a scan too.
 spec fn State.is_consistent(self) -> Bool {
   opaque
@@ -318,6 +330,14 @@ spec fn new_place(at: Int, size: Int, phase: Phase) -> Place {
 
 spec fn State.places_with(self, id: Int, place: Place) -> [Place] {
   if 0 <= id < @places.size { @places.with_item_at(id, place) } else { @places }
+}
+
+// Only what marking has reached is kept, along with what's too new for it.
+spec fn State.places_once_marked(self) -> [Place] {
+  @places.map(place => {
+    is_reached = is_set(@marks, place.at) or not @is_undecided(@page(place.at))
+    Place { ..place, is_kept: place.is_kept and is_reached, was: place.at }
+  })
 }
 
 // Marks.
