@@ -296,10 +296,16 @@ inline fn Heap.trace_fields(edit self, start: Int, end: Int) {
 
 // Marking has repaired every reachable reference, so nothing needs the last cycle's tables now.
 fn Heap.release_next_table(edit self) -> Int {
-  if @forwarding.release_table() { return 1 }
-  @phase = :selecting
-  @next_page = 0
-  @survivor_pages = 0
+  spec is_valid = (old self).is_sound() and old @phase is :releasing
+  claim if is_valid { @is_sound() }
+
+  if not @forwarding.release_table() {
+    @phase = :selecting
+    @next_page = 0
+    @survivor_pages = 0
+  }
+
+  proof if is_valid { releasing_a_table(old @state(), @state()) }
   1
 }
 

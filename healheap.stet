@@ -2,9 +2,16 @@
 
 pub module
 
-part collector, relocation, model, proofs/room, proofs/operations, proofs/loads, proofs/marking
+part collector
+part relocation
+part model
+part proofs/room
+part proofs/operations
+part proofs/loads
+part proofs/marking
+part proofs/selection
 
-import ./parts/bitmap { is_set }
+import ./parts/bitmap { count_between, is_set }
 import ./parts/forwarding { Forwarding }
 import ./parts/header
 import ./parts/memory

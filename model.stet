@@ -340,6 +340,17 @@ spec fn State.places_once_marked(self) -> [Place] {
   })
 }
 
+// The objects of a page that has just been given a table are to go where that says.
+spec fn State.places_once_chosen(self, page: Int) -> [Place] {
+  @places.map(place => {
+    if @page(place.at) == page {
+      Place { ..place, to: @forwarding.destination_of(place.at) }
+    } else {
+      place
+    }
+  })
+}
+
 // Marks.
 
 // Once marking has scanned it, its references are good, and its words stay marked until its page

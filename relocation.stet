@@ -10,35 +10,66 @@ const move_lookahead = 2 * bitmap.block_size
 
 // Decides what to do with the next page. One that's more than half live stays as it is.
 fn Heap.select_next_page(edit self) -> Int {
-  if @next_page == @pages.count { return @pause_to_start_relocating() }
+  spec is_valid = (old self).is_sound() and old @phase is :selecting
+  claim if is_valid { @is_sound() }
+
   page = @next_page
-  @next_page += 1
-  if not @pages.predates_cycle(page) { return 1 }
+  if page == @pages.count { return @pause_to_start_relocating() }
+  if not @pages.predates_cycle(page) {
+    @next_page += 1
+    proof if is_valid { skipping_a_page(old @state(), @state()) }
+    return 1
+  }
 
   first = @pages.start_of(page) / bitmap.block_size
   end = @pages.start_of(page + 1) / bitmap.block_size
   live_words = bitmap.count(@marks[first..end])
-  if live_words == 0 {
-    @free_page(page)
-  } else if live_words <= @pages.words_each / 2 {
-    if @survivors.is_full() and bitmap.first_gap(@marks[first..end]) == live_words {
-      // It's packed already, so other pages' objects can join it. Otherwise a quiet heap would move
-      // its last few objects in every cycle, and always hold a table for them.
-      @survivors = @pages.room_after(page, live_words)
-    } else if @set_aside(live_words) is some(destination) {
-      @forwarding.add_table(page, @marks[first..end], destination)
-      return end - first
+  is_sparse = 0 < live_words <= @pages.words_each / 2
+  proof if is_valid { reading_page_marks(@state(), first, end) }
+
+  // Other pages' objects can join those of a page that's packed already. Otherwise a quiet heap
+  // would move its last few objects in every cycle, and always hold a table for them.
+  is_packed =
+    is_sparse and @survivors.is_full() and bitmap.first_gap(@marks[first..end]) == live_words
+  if is_sparse and not is_packed and @set_aside(live_words) is some(destination) {
+    spec before = @state()
+    @forwarding.add_table(page, @marks[first..end], destination)
+    @next_page += 1
+    @places = proof_only(@state().places_once_chosen(page))
+    proof if is_valid {
+      choosing_a_page(before, @state(), @marks[first..end], destination)
     }
+
+    return end - first
   }
 
-  @marks[first..end].fill(0)
+  spec before = @state()
+  bitmap.clear_blocks(edit @marks, first, end)
+  @next_page += 1
+  spec settled = @state()
+  proof if is_valid { settling_a_page(before, settled) }
+  proof if is_valid and (live_words == 0 or is_packed) {
+    finding_room_after(before, settled, before.marks[first..end])
+  }
+
+  if live_words == 0 {
+    @free_page(page)
+  } else if is_packed {
+    @survivors = @pages.room_after(page, live_words)
+    proof if is_valid { reopening_a_page(settled, @state()) }
+  }
+
   end - first
 }
 
 // Finds room for a page's survivors. It takes at most half of the free pages, rounded up, because
 // dispatchers go on allocating while the objects move.
 fn Heap.set_aside(edit self, size: Size) -> Int? {
-  if @survivors.carve(size) is some(address) { return address }
+  proved require size > 0
+  claim if (old @state()).is_consistent() { @state().has_carved(result, size) }
+  claim every page in 0..@pages.count { not (old @pages).is_old(page) or @pages.is_old(page) }
+
+  if @carve_beside_survivors(size) is some(address) { return address }
   if @survivor_pages >= @pages.free_count() {
     // The pages that this cycle frees will let the next one take more.
     @is_cycle_due = true
@@ -46,19 +77,34 @@ fn Heap.set_aside(edit self, size: Size) -> Int? {
   }
 
   @survivor_pages += 1
+  spec before = @state()
   @survivors = @pages.open()
-  @survivors.carve(size) else panic("half a page fits in an empty page")
+  proof if before.is_consistent() { opening_a_page(before, @state(), @survivors) }
+  @carve_beside_survivors(size) else panic("half a page fits in an empty page")
 }
 
 // Roots are repaired as they're loaded, like fields, so this pause only has to change the color.
 fn Heap.pause_to_start_relocating(edit self) -> Int {
-  claim @words == old @words
+  claim identical(self, Heap {
+    ..old self,
+    phase: :relocating,
+    stale_color: old @good_color,
+    good_color: :remapped,
+    bad_mask: @bad_mask,
+    pages_emptied: 0,
+    next_offset: 0,
+  })
+
+  spec is_valid =
+    (old self).is_sound() and old @phase is :selecting and old @next_page == old @pages.count
+  claim if is_valid { @is_sound() }
 
   @phase = :relocating
   @stale_color = @good_color
   @set_good_color(:remapped)
   @pages_emptied = 0
   @next_offset = 0
+  proof if is_valid { beginning_to_relocate(old @state(), @state()) }
   1
 }
 
@@ -133,6 +179,12 @@ fn Heap.move_object(edit self, from: Int) -> Int {
 }
 
 fn Heap.free_page(edit self, page: Int) {
+  spec before = old @state()
+  spec is_valid =
+    before.is_consistent() and before.is_spare(before.start(page), before.pages.words_each)
+  claim if is_valid { @state().is_consistent() }
+
   @pages.release(page)
+  proof if is_valid { freeing_a_page(before, @state(), page) }
   @totals.pages_freed += 1
 }

@@ -67,6 +67,15 @@ pub fn clear_run(edit blocks: [u64], start: Size, size: Size) {
   })
 }
 
+pub inline fn clear_blocks(edit blocks: [u64], first: Int, end: Int) {
+  claim every at: Int {
+    is_set(blocks, at)
+      == (not (first * block_size <= at < end * block_size) and is_set(old blocks, at))
+  }
+
+  blocks[first..end].fill(0)
+}
+
 pub fn count(blocks: [u64]) -> Int {
   claim result == count_between(blocks, 0, blocks.size * block_size)
 

@@ -55,3 +55,18 @@ proof fn first_blocks_count(blocks: [u64], size: Int) {
     next_block_counts(blocks, size - 1)
   }
 }
+
+pub proof fn slice_has_same_bits(blocks: [u64], first: Int, end: Int) {
+  require 0 <= first <= end <= blocks.size
+  claim every at in first * block_size..end * block_size {
+    is_set(blocks, at) == is_set(blocks[first..end], at - first * block_size)
+  }
+}
+
+pub proof fn run_counts(blocks: [u64], start: Int, end: Int) {
+  require start <= end and every at in start..end { is_set(blocks, at) }
+  decreases end - start
+  claim count_between(blocks, start, end) == end - start
+
+  if start < end { run_counts(blocks, start, end - 1) }
+}
