@@ -11,6 +11,8 @@ const batch_size = 128
 
 // Starts a cycle, unless one is under way. This is a pause, which visits each root.
 pub fn Heap.start_cycle(edit self) {
+  claim @is_tidied_from(old self)
+
   @turn += 1
   if @phase is :idle { _ = @pause_to_start_marking() }
 }
@@ -18,13 +20,21 @@ pub fn Heap.start_cycle(edit self) {
 // Does about `budget` words of the collector's work, and returns how many it did. It goes over by
 // at most two pages' worth, or by the roots if it starts a cycle, which it does when one is due.
 pub inline fn Heap.step(edit self, budget: Size) -> Int {
+  claim @is_tidied_from(old self)
+
   @turn += 1
   if @phase is :idle and not @is_cycle_due { 0 } else { @work_for(budget) }
 }
 
 fn Heap.work_for(edit self, budget: Size) -> Int {
+  claim if (old self).is_sound() { @is_sound() }
+  claim @has_roots_of(old self)
+
   var work = 0
   while work < budget {
+    invariant if (old self).is_sound() { @is_sound() }
+    invariant @has_roots_of(old self)
+
     work += match @phase {
       :idle => if @is_cycle_due { @pause_to_start_marking() } else { break }
       :marking => @scan_next_object()
@@ -40,13 +50,21 @@ fn Heap.work_for(edit self, budget: Size) -> Int {
 // Finishes any cycle that's under way, and then runs a whole new one, which sees all that's garbage
 // now. Unlike `step`, it takes longer in a larger heap.
 pub fn Heap.collect(edit self) {
+  claim @is_tidied_from(old self) and @phase is :idle
+
   @finish_cycle()
   @start_cycle()
   @finish_cycle()
 }
 
 fn Heap.finish_cycle(edit self) {
-  while @phase is not :idle { _ = @step(1) }
+  claim identical(self, old self) or @is_tidied_from(old self)
+
+  while @phase is not :idle {
+    invariant identical(self, old self) or @is_tidied_from(old self)
+
+    _ = @step(1)
+  }
 }
 
 // Returns a word of the good color, to replace one that failed a load's bit test.

@@ -108,6 +108,15 @@ spec fn Heap.follows(self, before: Heap) -> Bool {
   @is_sound() and @turn == before.turn and @state().keeps_hold(before.state())
 }
 
+// What every call of the collector promises: the model is as it was, a sound heap is still sound,
+// and each Ref has expired.
+spec fn Heap.is_tidied_from(self, before: Heap) -> Bool {
+  @model == before.model
+    and @has_roots_of(before)
+    and (@is_sound() or not before.is_sound())
+    and @turn > before.turn
+}
+
 spec fn State.keeps_hold(self, before: State) -> Bool {
   every id in 0..before.places.size {
     not before.is_ready(id) or (@is_ready(id) and @place(id).at == before.place(id).at)

@@ -110,15 +110,21 @@ fn Heap.pause_to_start_relocating(edit self) -> Int {
 
 // Moves the next object that no load has moved, or frees its page if there's none left.
 fn Heap.evacuate_next_object(edit self) -> Int {
+  spec before = old @state()
+  spec is_valid = (old self).is_sound() and old @phase is :relocating
+  claim if is_valid { @is_sound() }
+
   page = @forwarding.held.get(@pages_emptied) else {
     @end_cycle()
+    proof if is_valid { ending_a_cycle(before, @state()) }
     return 1
   }
 
   if @next_offset == @pages.words_each {
-    @free_page(page)
     @pages_emptied += 1
     @next_offset = 0
+    proof if is_valid { leaving_an_emptied_page(before, @state(), page) }
+    @free_page(page)
     return 1
   }
 
@@ -127,6 +133,7 @@ fn Heap.evacuate_next_object(edit self) -> Int {
   unmoved = @marks[start / bitmap.block_size]
   if unmoved == 0 {
     @next_offset += bitmap.block_size
+    proof if is_valid { passing_a_block(before, @state(), page) }
     if @next_offset + move_lookahead < @pages.words_each {
       @prefetch_move(@pages.start_of(page) + @next_offset + move_lookahead)
     }
@@ -135,6 +142,10 @@ fn Heap.evacuate_next_object(edit self) -> Int {
   }
 
   @totals.moved_by_steps += 1
+  proof if is_valid {
+    finding_an_unmoved_object(before, page, start + unmoved.trailing_zeros())
+  }
+
   @move_object(start + unmoved.trailing_zeros())
 }
 
