@@ -9,7 +9,7 @@ part proofs/room
 part proofs/operations
 part proofs/loads
 part proofs/marking
-part proofs/selection, proofs/evacuation
+part proofs/selection, proofs/evacuation, proofs/promises
 
 import ./parts/bitmap { count_between, is_set }
 import ./parts/forwarding { Forwarding }

@@ -32,6 +32,8 @@ pub fn has(blocks: [u64], index: Size) -> Bool {
 }
 
 pub fn set(edit blocks: [u64], index: Size) {
+  require index < blocks.size * block_size
+  claim never panics
   claim every at: Int {
     is_set(blocks, at) == (at == index or is_set(old blocks, at))
   }
@@ -54,6 +56,8 @@ pub fn set_run(edit blocks: [u64], start: Size, size: Size) {
 }
 
 pub fn clear_run(edit blocks: [u64], start: Size, size: Size) {
+  require size > 0 and start + size <= blocks.size * block_size
+  claim never panics
   claim every at: Int {
     is_set(blocks, at) == (not (start <= at < start + size) and is_set(old blocks, at))
   }

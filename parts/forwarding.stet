@@ -170,6 +170,8 @@ pub fn Forwarding.has_table_for(self, address: Size) -> Bool {
 
 // Returns where a word that was live goes, or none if its page has no table.
 pub fn Forwarding.new_address(self, address: Size) -> Int? {
+  require address >> @page_shift < @first_blocks.size
+  claim never panics
   claim (result is not none) == @covers(address)
   claim (result else address) == @destination_of(address)
 
@@ -205,4 +207,9 @@ pub proof fn live_words_get_their_own_room(marks: [u64], word: Int, other: Int) 
 
   bitmap.count_splits(marks, 0, word + 1, marks.size * bitmap.block_size)
   if word < other { bitmap.count_splits(marks, 0, word + 1, other) }
+}
+
+pub proof fn every_word_has_a_page(forwarding: Forwarding, address: Size) {
+  require address < page_start(forwarding.page_count(), forwarding.words_each())
+  claim address >> forwarding.page_shift < forwarding.first_blocks.size
 }
