@@ -2,6 +2,83 @@
 
 part of healheap
 
+// Whatever a load or an allocation returns can be passed to the other operations.
+internal proof fn a_ref_is_in_hand(heap: Heap, object: Ref?, id: Int) {
+  require heap.is_sound() and heap.holds(object, id)
+  claim heap.is_in_hand(object) and heap.id_of(object) == id
+
+  if object is not none { finding_an_object(heap.state(), id) }
+}
+
+internal proof fn there_is_one_copy(heap: Heap, mine: Ref?, id: Int, yours: Ref?, your_id: Int) {
+  require heap.is_sound() and heap.holds(mine, id) and heap.holds(yours, your_id)
+  claim (mine == yours) == (id == your_id)
+
+  a_ref_is_in_hand(heap, mine, id)
+  a_ref_is_in_hand(heap, yours, your_id)
+}
+
+// Follows these fields from a root, in the model.
+spec fn Heap.reached_by(self, root: Root, fields: [Int]) -> Int {
+  last = fields.last() else return @held_by(root)
+  @model.reference(@reached_by(root, fields[..fields.size - 1]), last)
+}
+
+internal proof fn what_is_reachable_is_intact(heap: Heap, root: Root, fields: [Int]) {
+  spec id = heap.reached_by(root, fields)
+  spec place = heap.state().place(id)
+
+  require heap.is_sound()
+
+  claim id == nobody
+    or (place.is_kept
+      and heap.pages.is_in_use(heap.state().page(place.at))
+      and heap.state().is_stored(id))
+
+  unfold heap.state().is_consistent()
+  if not fields.is_empty() {
+    what_is_reachable_is_intact(heap, root, fields[..fields.size - 1])
+    prove heap.state().is_linked(heap.reached_by(root, fields[..fields.size - 1]))
+  }
+
+  prove heap.state().is_placed(id)
+}
+
+// One dispatcher writes to an incident. The collector then does any amount of work, before and
+// after something else is allocated, and another dispatcher reads the incident.
+internal fn no_write_is_lost(
+  edit heap: Heap,
+  desks: (Root, Root),
+  field: Size,
+  value: Int,
+  budgets: (Size, Size),
+  size: Size,
+) -> Int? {
+  proved require heap.is_sound() and heap.held_by(desks.0) == heap.held_by(desks.1)
+  claim result == if (old heap).held_by(desks.0) == nobody { none } else { some(value) }
+
+  spec id = heap.held_by(desks.0)
+  mine = try heap.load_root(desks.0)
+  proof a_ref_is_in_hand(heap, mine, id)
+  heap.set_value(mine, field, value)
+  prove heap.model.object(id).values.get(field) == value
+  _ = heap.step(budgets.0)
+  _ = heap.allocate(0, size) catch _ {}
+  _ = heap.step(budgets.1)
+  yours = try heap.load_root(desks.1)
+  proof a_ref_is_in_hand(heap, yours, id)
+  heap.value(yours, field)
+}
+
+// Whatever the trails and the scout hold, a load returns the same Ref, even in a heap that isn't
+// sound.
+internal fn hints_change_no_load(edit a: Heap, edit b: Heap, object: Ref, field: Size) -> Bool {
+  proved require a.state() == b.state() and a.turn == b.turn
+  claim result
+
+  a.load(object, field) == b.load(object, field)
+}
+
 // A load always succeeds, however full the heap is, unless one of its counts has reached 2^63.
 
 spec fn Heap.can_count(self) -> Bool {
