@@ -21,18 +21,21 @@ pub fn Heap.start_cycle(edit self) {
 // at most two pages' worth, or by the roots if it starts a cycle, which it does when one is due.
 pub inline fn Heap.step(edit self, budget: Size) -> Int {
   claim @is_tidied_from(old self)
+  claim if (old self).is_sound() { result <= budget + @largest_overrun() }
 
   @turn += 1
   if @phase is :idle and not @is_cycle_due { 0 } else { @work_for(budget) }
 }
 
+spec fn Heap.largest_overrun(self) -> Int { max(2 * @pages.words_each, @roots.words.size) }
+
 fn Heap.work_for(edit self, budget: Size) -> Int {
-  claim if (old self).is_sound() { @is_sound() }
+  claim if (old self).is_sound() { @is_sound() and result <= budget + @largest_overrun() }
   claim @has_roots_of(old self)
 
   var work = 0
   while work < budget {
-    invariant if (old self).is_sound() { @is_sound() }
+    invariant if (old self).is_sound() { @is_sound() and work <= budget + @largest_overrun() }
     invariant @has_roots_of(old self)
 
     work += match @phase {
@@ -200,7 +203,7 @@ inline fn Heap.mark(edit self, address: Int) {
 // Each of the functions that `step` calls does one piece of work, and returns its size in words.
 inline fn Heap.scan_next_object(edit self) -> Int {
   spec is_valid = (old self).is_sound() and old @phase is :marking
-  claim if is_valid { @is_sound() }
+  claim if is_valid { @is_sound() and result <= 2 * @pages.words_each }
 
   address = @unscanned.pop() else {
     @phase = :releasing

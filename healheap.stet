@@ -112,6 +112,11 @@ pub unique type Heap {
   claim @words.size == page_start(@pages.count, @pages.words_each)
   claim @marks.size * bitmap.block_size == @words.size
   claim @forwarding.page_count() == @pages.count and @forwarding.words_each() == @pages.words_each
+  // These cover any method that's added later. Those that are left out say as much for themselves.
+  claim every pub method except [load, store, set_value, add_root, store_root] {
+    if (old self).is_sound() { @is_sound() }
+  }
+  claim every pub method except [add_root, store_root, remove_root] { @has_roots_of(old self) }
 
 // Makes an empty heap of `page_count * page_words` words, of 8 bytes each.
 pub fn Heap.new(page_count: PageCount, page_words: PageWords = 4096) -> Heap {
@@ -140,6 +145,11 @@ pub fn Heap.allocate(edit self, references: Size, values: Size) -> Ref fails All
   claim @model == if succeeds { (old @model).with_blank(references, values) } else { old @model }
   claim if (old self).is_sound() { @follows(old self) }
   claim if (old self).is_sound() and succeeds { @holds(result, old @model.objects.size) }
+
+  // It's only refused if it's too large, or if no page is free but the one that's kept back.
+  spec is_too_large = 1 + references + values > old @pages.words_each
+  claim (fails :larger_than_a_page) == is_too_large
+  claim if fails :out_of_memory { old @pages.free_count() <= 1 and @is_cycle_due }
 
   size = 1 + references + values
   if size > @pages.words_each { fail :larger_than_a_page }
@@ -208,7 +218,9 @@ pub inline fn Heap.load(edit self, object: Ref, field: Size) -> Ref? {
   // Afterward the field passes the bit test. If it did before, the load changes nothing but what
   // will be prefetched.
   spec at = object.address + 1 + field
-  claim not tags.needs_repair(@words[at], @bad_mask)
+  claim not tags.needs_repair(@words[at], @bad_mask) and result == @ref_to(@words[at])
+  claim @totals.repairs
+    == old @totals.repairs + Int(tags.needs_repair(old @words[at], old @bad_mask))
   claim if not tags.needs_repair(old @words[at], old @bad_mask) {
     identical(Heap { ..self, trails: old @trails }, old self)
   }
@@ -322,12 +334,14 @@ pub fn Heap.add_root(edit self, target: Ref?) -> Root {
 
 pub fn Heap.load_root(edit self, root: Root) -> Ref? {
   spec id = (old self).held_by(root)
-  claim @model == old @model and @has_roots_of(old self)
+  claim @model == old @model
   claim if (old self).is_sound() { @follows(old self) and @holds(result, id) }
 
   // The bit test is as for a field.
   spec at = (old @roots).find(root)
-  claim not tags.needs_repair(@roots.words[at], @bad_mask)
+  claim not tags.needs_repair(@roots.words[at], @bad_mask) and result == @ref_to(@roots.words[at])
+  claim @totals.repairs
+    == old @totals.repairs + Int(tags.needs_repair(old @roots.words[at], old @bad_mask))
   claim if not tags.needs_repair(old @roots.words[at], old @bad_mask) {
     identical(Heap { ..self, trails: old @trails }, old self)
   }

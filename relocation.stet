@@ -11,7 +11,7 @@ const move_lookahead = 2 * bitmap.block_size
 // Decides what to do with the next page. One that's more than half live stays as it is.
 fn Heap.select_next_page(edit self) -> Int {
   spec is_valid = (old self).is_sound() and old @phase is :selecting
-  claim if is_valid { @is_sound() }
+  claim if is_valid { @is_sound() and result <= @pages.words_each }
 
   page = @next_page
   if page == @pages.count { return @pause_to_start_relocating() }
@@ -112,7 +112,7 @@ fn Heap.pause_to_start_relocating(edit self) -> Int {
 fn Heap.evacuate_next_object(edit self) -> Int {
   spec before = old @state()
   spec is_valid = (old self).is_sound() and old @phase is :relocating
-  claim if is_valid { @is_sound() }
+  claim if is_valid { @is_sound() and result <= @pages.words_each }
 
   page = @forwarding.held.get(@pages_emptied) else {
     @end_cycle()

@@ -10,6 +10,7 @@ proof fn reading_a_header(state: State, id: Int) {
   claim state.word(place.at) & 0xffff_ffff == state.object(id).references.size
   claim state.word(place.at) >> 32 == place.size
   claim place.size == 1 + state.object(id).references.size + state.object(id).values.size
+  claim place.size <= state.pages.words_each
   claim 0 <= place.at and place.at + place.size <= state.words.size
 
   unfold state.is_consistent()

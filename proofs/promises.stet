@@ -44,6 +44,25 @@ internal proof fn what_is_reachable_is_intact(heap: Heap, root: Root, fields: [I
   prove heap.state().is_placed(id)
 }
 
+// A reference that still has its object's old address has a table that gives the new one, even if
+// the page has been reused.
+internal proof fn a_needed_table_is_held(heap: Heap, root: Root, fields: [Int], field: Int) {
+  spec id = heap.reached_by(root, fields)
+  spec target = heap.model.reference(id, field)
+  spec word = heap.state().word(heap.state().place(id).at + 1 + field)
+  spec address = word / 8
+  spec to = heap.state().place(target).to
+
+  require heap.is_sound() and target != nobody
+
+  claim address == to
+    or (heap.forwarding.covers(address) and heap.forwarding.destination_of(address) == to)
+
+  what_is_reachable_is_intact(heap, root, fields)
+  unfold heap.state().is_consistent()
+  prove heap.state().is_linked(id) and heap.state().is_placed(target)
+}
+
 // One dispatcher writes to an incident. The collector then does any amount of work, before and
 // after something else is allocated, and another dispatcher reads the incident.
 internal fn no_write_is_lost(
