@@ -1,5 +1,6 @@
 import healheap { Heap }
 import random
+import sim
 import ./helpers { chain, fill_with_garbage, incident, numbers, step_until }
 
 test "a step starts a cycle once half of the free pages are gone, and not before" {
@@ -68,6 +69,17 @@ fn largest_step(page_count: Int) -> Int {
 
 test "the largest step is the same in a heap a hundred times the size" {
   expect largest_step(20) == 8 and largest_step(2000) == 8
+}
+
+// A list that outgrew its memory would be copied, or mapped again, for longer in a larger heap.
+test "no pause or step asks for memory" {
+  var heap = Heap(400, page_words: 64)
+  for _ in 0..600 { _ = chain(edit heap, 1, gap: 24) }
+  expect sim.bytes_allocated(() => {
+    for _ in 0..3 { heap.collect() }
+  }) == 0
+
+  expect heap.report().totals.moved_by_steps == 600
 }
 
 test "a pause pays for the roots that there are now" {
