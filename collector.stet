@@ -35,8 +35,8 @@ fn Heap.work_for(edit self, budget: Size) -> Int {
 
   var work = 0
   while work < budget {
-    invariant if (old self).is_sound() { @is_sound() and work <= budget + @largest_overrun() }
-    invariant @has_roots_of(old self)
+    // Each piece of work leaves the heap sound, which is why a step can stop after any of them.
+    invariant if (old self).is_sound() { @is_sound() }
 
     work += match @phase {
       :idle => if @is_cycle_due { @pause_to_start_marking() } else { break }
@@ -63,11 +63,7 @@ pub fn Heap.collect(edit self) {
 fn Heap.finish_cycle(edit self) {
   claim identical(self, old self) or @is_tidied_from(old self)
 
-  while @phase is not :idle {
-    invariant identical(self, old self) or @is_tidied_from(old self)
-
-    _ = @step(1)
-  }
+  while @phase is not :idle { _ = @step(1) }
 }
 
 // Returns a word of the good color, to replace one that failed a load's bit test.

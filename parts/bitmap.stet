@@ -107,7 +107,6 @@ inline fn each_block_of_run(start: Size, size: Size, visit: fn(Int, BitIndex, Bi
   last = start + size - 1
   var block = start / block_size, low = start % block_size
   while block < last / block_size {
-    invariant start / block_size <= block <= last / block_size
     invariant block * block_size + low == max(start, block * block_size)
 
     visit(block, low, block_size - 1)

@@ -120,11 +120,8 @@ pub fn Forwarding.add_table(edit self, page: Size, marks: [u64], destination: In
     @destination_of(address) == destination + count_between(marks, 0, address - start)
   } by {
     offset = address - start
-    prove page_of(address, @page_words) == page
-    prove @block_of(address) == first + offset / 64
     bitmap.part_of_block_counts(marks, offset / 64, offset % 64)
     bitmap.count_splits(marks, 0, offset / 64 * 64, offset)
-    unfold @destination_of(address)
   }
 }
 
@@ -136,8 +133,6 @@ fn append_table(edit blocks: List<Block>, marks: [u64], destination: Int) {
   var next = destination
   for done, live in marks {
     invariant next == destination + count_between(marks, 0, done * bitmap.block_size)
-    invariant blocks.size == first + done and blocks[..first] == old blocks
-    invariant every at in 0..done { is_entry(blocks[first + at], marks, at, destination) }
 
     blocks.push(Block { live, destination: next })
     next += live.count_ones()
@@ -204,9 +199,6 @@ pub proof fn live_words_get_their_own_room(marks: [u64], word: Int, other: Int) 
   spec offset = count_between(marks, 0, word)
   claim 0 <= offset < count_between(marks, 0, marks.size * bitmap.block_size)
   claim if word < other { offset < count_between(marks, 0, other) }
-
-  bitmap.count_splits(marks, 0, word + 1, marks.size * bitmap.block_size)
-  if word < other { bitmap.count_splits(marks, 0, word + 1, other) }
 }
 
 pub proof fn every_word_has_a_page(forwarding: Forwarding, address: Size) {

@@ -19,15 +19,12 @@ proof fn finding_an_unmoved_object(state: State, page: Int, address: Int) {
 
   unfold state.is_consistent()
   prove state.forwarding.rank_of(page) == state.pages_emptied and state.page(address) == page
-  prove state.is_part_of_marked_object(address)
   prove every other in 0..state.places.size {
     Place { is_kept, size, at, .. } = state.place(other)
     not (is_kept and at <= address < at + size and is_set(state.marks, at)) or at == address
   } by {
     prove state.is_placed(other)
   }
-
-  prove state.is_placed(id)
 }
 
 proof fn passing_a_block(before: State, after: State, page: Int) {
@@ -85,11 +82,9 @@ proof fn ending_a_cycle(before: State, after: State) {
   require after == State { ..before, phase: :idle, cycles: before.cycles + 1 }
   claim after.is_consistent()
 
-  unfold before.is_consistent()
   prove after.has_room()
   prove every id in 0..after.places.size { after.is_placed(id) } by { prove before.is_placed(id) }
   prove every id in 0..after.places.size { after.is_linked(id) } by { prove before.is_linked(id) }
   prove every id in 0..after.places.size { after.is_tracked(id) } by { prove before.is_tracked(id) }
   prove after.has_no_stray_marks()
-  unfold after.is_consistent()
 }

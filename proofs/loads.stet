@@ -24,24 +24,15 @@ proof fn testing_a_word(state: State, word: Int, id: Int) {
   require state.is_consistent() and state.refers(word, id)
   claim state.is_read_right(word, id)
 
-  unfold state.is_consistent()
-  prove state.is_placed(id)
   prove 0 <= word < 1 << 52
-  prove (word & (7 ^ state.good_color.bit) != 0) == not state.is_good(word) by {
-    cases state.good_color
-  }
+  prove (word & (7 ^ state.good_color.bit) != 0) == not state.is_good(word)
 
   if not state.is_good(word) {
     other = state.referent(word)
-    prove state.refers(word, other) by {
-      unfold state.referent(word)
-      prove range_list(0, state.places.size)[id] == id
-    }
+    prove state.refers(word, other) by { prove range_list(0, state.places.size)[id] == id }
 
     following_a_word(state, word, id)
     following_a_word(state, word, other)
-    prove state.is_placed(other)
-    prove other == id
   }
 }
 
@@ -53,8 +44,6 @@ proof fn reading_a_reference(state: State, id: Int, field: Int) {
     state.model.reference(id, field),
   )
 
-  unfold state.is_consistent()
-  prove state.is_linked(id) and state.is_placed(state.model.reference(id, field))
   testing_a_word(
     state,
     state.word(state.place(id).at + 1 + field),
@@ -66,9 +55,6 @@ proof fn reading_a_root(state: State, position: Int) {
   require state.is_consistent() and 0 <= position < state.roots.size
   claim state.is_read_right(state.roots[position], state.root(position))
 
-  unfold state.is_consistent()
-  prove state.refers(state.roots[position], state.root(position))
-    and state.is_placed(state.root(position))
   testing_a_word(state, state.roots[position], state.root(position))
 }
 
@@ -97,9 +83,7 @@ proof fn following_a_word(state: State, word: Int, id: Int) {
   claim place.at == place.to or place.at == address
   claim state.phase is not :marking or state.is_undecided(state.page(place.at))
 
-  unfold state.is_consistent()
   prove state.is_placed(id) and state.is_tracked(id)
-  finding_an_object(state, id)
 }
 
 proof fn healing_a_field(before: State, after: State, id: Int, field: Int, word: Int) {
@@ -112,8 +96,6 @@ proof fn healing_a_field(before: State, after: State, id: Int, field: Int, word:
 
   claim after.is_consistent()
 
-  prove before.object(id).references.with_item_at(field, target) == before.object(id).references
-  prove before.model.with_reference(id, field, target) == before.model
   writing_a_reference(before, after, id, field, word, target)
 }
 
@@ -141,22 +123,15 @@ proof fn marking_an_object(before: State, after: State, id: Int) {
 
   unfold before.is_consistent()
   prove before.is_placed(id) and after.is_at(id, at)
-  prove every other in 0..after.places.size {
-    not before.is_ready(other) or after.is_ready(other)
-  } by {
-    prove before.is_placed(other)
-  }
+  prove every other in 0..after.places.size { not before.is_ready(other) or after.is_ready(other) }
 
   prove every other in 0..after.places.size { after.is_linked(other) } by {
     prove before.is_linked(other)
   }
 
-  prove every other in 0..after.places.size { after.is_tracked(other) } by {
-    prove before.is_tracked(other) and before.is_placed(other)
-  }
+  prove every other in 0..after.places.size { after.is_tracked(other) }
 
   prove after.has_no_stray_marks()
-  unfold after.is_consistent()
 }
 
 proof fn finding_its_room(state: State, id: Int) {
@@ -168,7 +143,6 @@ proof fn finding_its_room(state: State, id: Int) {
   claim 0 <= place.to and place.to + place.size <= state.words.size
 
   unfold state.is_consistent()
-  prove state.is_placed(id)
 }
 
 proof fn moving_an_object(before: State, after: State, id: Int) {

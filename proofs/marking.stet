@@ -75,9 +75,6 @@ proof fn finding_an_unscanned_object(state: State, address: Int) {
   claim state.word(address) & 0xffff_ffff == state.object(id).references.size
   claim state.word(address) >> 32 == state.place(id).size
 
-  unfold state.is_consistent()
-  prove state.is_marked_object(address)
-  prove state.is_placed(id)
   reading_a_header(state, id)
 }
 

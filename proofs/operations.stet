@@ -14,7 +14,6 @@ proof fn reading_a_header(state: State, id: Int) {
   claim 0 <= place.at and place.at + place.size <= state.words.size
 
   unfold state.is_consistent()
-  prove state.is_stored(id) and state.is_placed(id)
 }
 
 proof fn adding_an_object(before: State, after: State, at: Int, references: Size, values: Size) {

@@ -35,7 +35,6 @@ internal proof fn what_is_reachable_is_intact(heap: Heap, root: Root, fields: [I
       and heap.pages.is_in_use(heap.state().page(place.at))
       and heap.state().is_stored(id))
 
-  unfold heap.state().is_consistent()
   if not fields.is_empty() {
     what_is_reachable_is_intact(heap, root, fields[..fields.size - 1])
     prove heap.state().is_linked(heap.reached_by(root, fields[..fields.size - 1]))
@@ -59,7 +58,6 @@ internal proof fn a_needed_table_is_held(heap: Heap, root: Root, fields: [Int], 
     or (heap.forwarding.covers(address) and heap.forwarding.destination_of(address) == to)
 
   what_is_reachable_is_intact(heap, root, fields)
-  unfold heap.state().is_consistent()
   prove heap.state().is_linked(id) and heap.state().is_placed(target)
 }
 
@@ -80,7 +78,6 @@ internal fn no_write_is_lost(
   mine = try heap.load_root(desks.0)
   proof a_ref_is_in_hand(heap, mine, id)
   heap.set_value(mine, field, value)
-  prove heap.model.object(id).values.get(field) == value
   _ = heap.step(budgets.0)
   _ = heap.allocate(0, size) catch _ {}
   _ = heap.step(budgets.1)

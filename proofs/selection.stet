@@ -11,13 +11,11 @@ proof fn releasing_a_table(before: State, after: State) {
       and after.forwarding.held.is_empty())
   claim after.is_consistent()
 
-  unfold before.is_consistent()
   prove after.has_room()
   prove every id in 0..after.places.size { after.is_placed(id) } by { prove before.is_placed(id) }
   prove every id in 0..after.places.size { after.is_linked(id) } by { prove before.is_linked(id) }
   prove every id in 0..after.places.size { after.is_tracked(id) } by { prove before.is_tracked(id) }
   prove after.has_no_stray_marks()
-  unfold after.is_consistent()
 }
 
 proof fn skipping_a_page(before: State, after: State) {
@@ -26,13 +24,11 @@ proof fn skipping_a_page(before: State, after: State) {
   require after == State { ..before, next_page: before.next_page + 1 }
   claim after.is_consistent()
 
-  unfold before.is_consistent()
   prove after.has_room()
   prove every id in 0..after.places.size { after.is_placed(id) } by { prove before.is_placed(id) }
   prove every id in 0..after.places.size { after.is_linked(id) } by { prove before.is_linked(id) }
   prove every id in 0..after.places.size { after.is_tracked(id) } by { prove before.is_tracked(id) }
   prove after.has_no_stray_marks()
-  unfold after.is_consistent()
 }
 
 spec fn State.is_deciding(self) -> Bool {
@@ -52,9 +48,6 @@ proof fn reading_page_marks(state: State, first: Int, end: Int) {
   require state.is_deciding() and first * bitmap.block_size == state.start(state.next_page)
   require end * bitmap.block_size == state.start(state.next_page + 1)
   claim 0 <= first <= end <= state.marks.size and state.has_page_marks(state.marks[first..end])
-
-  unfold state.is_consistent()
-  bitmap.slice_has_same_bits(state.marks, first, end)
 }
 
 proof fn settling_a_page(before: State, after: State) {
@@ -160,14 +153,8 @@ proof fn sharing_out_room(state: State, marks: [u64], id: Int, later: Int) {
   claim count_between(marks, 0, offset) + place.size <= count_between(marks, 0, later)
 
   unfold state.is_consistent()
-  prove state.is_placed(id) and state.is_tracked(id)
-  prove every at in offset..offset + place.size { is_set(marks, at) } by {
-    prove is_set(state.marks, state.start(state.next_page) + at)
-  }
 
   bitmap.run_counts(marks, offset, offset + place.size)
-  bitmap.count_splits(marks, 0, offset, offset + place.size)
-  bitmap.count_splits(marks, 0, offset + place.size, later)
 }
 
 proof fn choosing_a_page(before: State, after: State, marks: [u64], destination: Int) {

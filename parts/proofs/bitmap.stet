@@ -26,7 +26,6 @@ pub proof fn part_of_block_counts(blocks: [u64], block: Int, bit: BitIndex) {
   spec start = block * block_size
   claim count_below(blocks[block], bit) == count_between(blocks, start, start + bit)
 
-  one_more_bit(blocks[block], 0)
   if bit > 0 {
     part_of_block_counts(blocks, block, bit - 1)
     one_more_bit(blocks[block], bit - 1)
@@ -53,13 +52,6 @@ proof fn first_blocks_count(blocks: [u64], size: Int) {
   if size > 0 {
     first_blocks_count(blocks, size - 1)
     next_block_counts(blocks, size - 1)
-  }
-}
-
-pub proof fn slice_has_same_bits(blocks: [u64], first: Int, end: Int) {
-  require 0 <= first <= end <= blocks.size
-  claim every at in first * block_size..end * block_size {
-    is_set(blocks, at) == is_set(blocks[first..end], at - first * block_size)
   }
 }
 
