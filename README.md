@@ -104,28 +104,51 @@ reserves as much address space as the heap, and uses a word for each object that
 scanned.
 
 ## What's proved
-- A tagged reference keeps its address, and passes the bit test exactly when it has the good color.
-  An empty one always passes.
-- After `load`, the field passes the bit test. If it already did, the load changes nothing but the
-  trails.
-- A round of the scout changes nothing but the scout.
-- Neither pause changes any word of the heap.
-- A move copies every word of the object to the address in its table, and changes no other word of
-  the heap. That the address is the object's alone is only tested.
-- A value that's been set reads back, and setting it changes no other word of the heap.
+The heap is proved to behave like a model in which objects never move and are never freed, for any
+size of heap and any order of operations and steps. model.stet has the model and says when a heap is
+*sound*. A new heap is, and each call keeps it so. proofs/promises.stet states the spec's rules from
+a dispatcher's side, and the rest of proofs/ has the lemmas. None of that is in the built code.
+
+- **One copy.** `load` and `load_root` return the object that was last stored there. Two Refs are
+  equal exactly when they're for the same object.
+- **No write is lost.** `value` returns what was last set, wherever the object has moved since. A
+  write changes only its own field, and the collector changes none that you can see.
+- **Nothing reachable is freed or overwritten.** A new object is blank, and has room of its own.
+- **A table is held as long as a reachable reference needs it,** even once its page has been reused.
+  It gives each object its own room, within what was set aside for its page.
+- **A root keeps its object** when another root is added, changed or removed.
+- **A load always ends, and never panics,** however full the heap is, unless a count in the report
+  has reached 2^63. Afterward the field or root passes the bit test. If it already did, the load
+  changes nothing but the trails. `repairs` counts just the loads that failed the test.
+- **A pause changes no object and no forwarding table.** The first changes no marks but those of the
+  roots' objects. The second changes only the phase, the colors and where relocation starts.
+- **A step goes over its budget** by at most two pages' worth or the number of roots, in work as it
+  counts it.
+- **The trails and the scout never panic,** and all of the above holds whatever is in them. They can
+  only read the heap, and their methods return nothing for it to act on.
+- **An allocation is only refused** if it's larger than a page, or if no page is free but the one
+  that's kept back.
+
+Where the proofs stop:
+- They take it that each `Ref` is used with the heap that it came from, which nothing checks.
+- Apart from loads, the trails and the scout, they're about calls that return. They don't say that
+  the other calls can't panic, or that a cycle ends.
+- They say what a call changes, and not how long it takes.
+- They're about one call at a time, so threads need their lock.
 
 ## What's only tested
-- That dispatchers see one copy, no write is lost, nothing reachable is freed, and a table outlasts
-  the references that need it. Random operations and steps run beside a model in which nothing moves,
-  and everything reachable is compared after each one. Another test races three dispatchers and a
-  collector.
-- That a pause's work depends only on the number of roots, and that a step otherwise goes over its
-  budget by at most two pages' worth, whatever the heap's size. That's work as `step` counts it, and
-  the benchmark gives the times.
-- That tuning changed no answer. The untuned heap is kept in tests/plain.tests, and random calls and
-  small days have to get the same values, work and reports from both. test/day.sh checks the whole
-  day against what the untuned heap printed.
-- That loads succeed in a full heap, that garbage comes back, and that the reports count correctly.
+- **That no pause, step or operation takes longer in a larger heap.** test/work.sh counts each
+  call's instructions under valgrind, the trails' and the scout's included. No kind of call may take
+  over a quarter more in a heap that's 32 times the size. That covers one shape of heap, and not the
+  wait for memory, which the benchmarks time. Another test checks that no step asks for memory.
+- **That garbage comes back,** that an emptied page can be reused at once, that tables do go, and
+  that cycles start when they're due and end.
+- **That steps and valid operations don't panic.** Random ones run beside a model, and everything
+  reachable is compared after each. Another test races three dispatchers and a collector.
+- **That tuning changed no step's work and no report.** The untuned heap is kept in
+  tests/plain.tests, and random calls and small days have to get the same values, work and reports
+  from both. test/day.sh checks the whole day against what the untuned heap printed.
+- **That the reports' other counts are right.**
 
 ## What's checked at run time
 An expired `Ref`, a removed `Root`, a field past an object's end and a heap size that's out of range
