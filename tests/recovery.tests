@@ -58,3 +58,89 @@ test "a heap that's a third live takes every incident again, some cycles after a
   _ = center.refusals_in(cycles: 20)
   expect center.refusals_in(cycles: 4) == 0
 }
+
+type ManyPages = Int where 128 <= it <= 512
+type PercentLive = Int where 5 <= it <= 33
+type IncidentSize = Int where 2 <= it <= 16
+
+// The free pages have to grow by a share in each cycle, or a large heap would take too long.
+fn cycles_to_recover(page_count: Int) -> Int { 2 * page_count.bit_width() }
+
+test "steps get any heap that's at most a third live over a surge" (
+  seed: Int,
+  page_count: ManyPages,
+  percent_live: PercentLive,
+  incident_size: IncidentSize,
+) {
+  set_time_limit(120s)
+  var center = Center(seed, page_count, percent_live, incident_size)
+  center.surge()
+  _ = center.refusals_in(cycles_to_recover(page_count))
+  expect center.refusals_in(cycles: 4) == 0
+}
+
+// A run of full pages of 64 words, each of which has this many live ones, first or last.
+data Run { pages: Int, live_words: Int, is_packed: Bool }
+  where 1 <= pages <= 100 and (live_words == 0 or 2 <= live_words <= 64)
+
+type Layout = List<Run> where 1 <= it.size <= 6
+
+// Only the page that's kept back is free.
+fn full_heap(layout: Layout) -> Heap {
+  var heap = Heap(layout.sum(run => run.pages) + 1, page_words: 64)
+  for run in layout {
+    for _ in 0..run.pages {
+      garbage = 64 - run.live_words
+      if garbage > 0 and not run.is_packed { _ = heap.allocate(0, garbage - 1) }
+      if run.live_words > 0 { _ = heap.add_root(heap.allocate(0, run.live_words - 1)) }
+      if garbage > 0 and run.is_packed { _ = heap.allocate(0, garbage - 1) }
+    }
+  }
+
+  heap
+}
+
+// The pages that would be free if all those in use but one were at least half live.
+fn spare_pages(layout: Layout) -> Int {
+  layout.sum(run => run.pages) - layout.sum(run => run.pages * run.live_words) / 32
+}
+
+test "one collect wins back all of a full heap's spare pages" (layout: Layout) {
+  var heap = full_heap(layout)
+  if each(false, true) { expect heap.allocate(0, 0) fails :out_of_memory }
+  heap.collect()
+  for _ in 1..spare_pages(layout) { expect heap.allocate(0, 63) succeeds }
+}
+
+// Asks for a note before every step, keeps only the latest, and returns the most pages seen free.
+fn most_free_under_demand(layout: Layout, budget: Int) -> Int {
+  var heap = full_heap(layout), most = 0
+  desk = heap.add_root(none)
+  for _ in 0..cycles_to_recover(layout.sum(run => run.pages) + 1) {
+    cycles = heap.report().totals.cycles
+    heap.start_cycle()
+    while heap.report().totals.cycles == cycles {
+      heap.store_root(desk, heap.allocate(0, 3)) catch _ {}
+      _ = heap.step(budget)
+      most = max(most, heap.report().free_pages)
+    }
+  }
+
+  most
+}
+
+type Budget = Int where 1 <= it <= 64
+
+test "no demand keeps a full heap from winning back pages" (layout: Layout, budget: Budget) {
+  set_time_limit(120s)
+  expect most_free_under_demand(layout, budget) >= spare_pages(layout) / 8
+}
+
+// While selection passes the dense pages, notes could fill the room that it needs for those beyond.
+test "sparse pages come back from behind a long run of dense ones" {
+  layout = [(1, 0), (1, 8), (60, 64), (100, 4), (100, 4)].map(((pages, live_words)) => {
+    Run { pages, live_words, is_packed: false }
+  })
+
+  expect most_free_under_demand(layout, budget: 1) >= spare_pages(layout) / 8
+}
