@@ -20,10 +20,13 @@
    reference needs it.
 6. A load always succeeds, even in a full heap. It repairs a stale field, so that the next load of
    it is one bit test.
-7. Garbage doesn't crowd out new incidents: empty and sparse pages come back.
+7. Garbage doesn't crowd out new incidents: empty and sparse pages come back, even once the heap has
+   run out and dispatchers keep asking.
 
 ## Other rules
-- One free page is always kept back from allocation, for the collector to move objects to.
+- One free page is always kept back from allocation, for the collector to move objects to. From a
+  refused allocation until the end of a cycle that had room for every sparse page's objects, an
+  eighth of the pages are. So is the room beside the survivors, while selection is filling it.
 - A cycle is due once half of the pages that the last one left free are taken, after an allocation
   fails for lack of room, or if the last one had no room for some sparse page's objects.
 - A cycle takes at most half of the free pages, rounded up, for the objects that it moves.

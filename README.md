@@ -45,7 +45,7 @@ demo/main.stet has three dispatchers, and prints each phase of the collector. Bu
 | `add_root`, `load_root`, `store_root`, `remove_root` | Hold a reference outside the heap, for as long as you like. |
 | `step(budget)` | Does about `budget` words of work, and returns how many. It starts a cycle when one is due. |
 | `start_cycle()` | Starts a cycle early, as you might in a quiet spell. |
-| `collect()` | Runs a whole cycle at once. This one does take longer in a larger heap. |
+| `collect()` | Runs a whole cycle at once, or in a nearly full heap as many as it takes to empty the sparse pages. This one does take longer in a larger heap. |
 | `report()` | Gives the phase, the free pages, the forwarding tables still held, and totals of repairs and moves. |
 
 - **A `Ref` lasts until the next `step`, `start_cycle` or `collect`.** Keep a `Root` between
@@ -53,6 +53,9 @@ demo/main.stet has three dispatchers, and prints each phase of the collector. Bu
 - **Allocation never waits for the collector.** A budget of 8 for each word that you allocate kept up
   with a heap that's a third live. After `:out_of_memory`, keep stepping or call `collect`. One
   `collect` makes room for any object if what's live fits in half of `page_count - 2` pages.
+- **A heap that has run out takes several cycles to recover,** since the collector needs free pages
+  to move objects to. Until then it keeps back up to an eighth of the pages, so an allocation can be
+  refused while the report shows some free. Loads and writes go on as usual.
 - **Threads share a heap behind a lock,** one operation at a time, as in tests/dispatchers.tests.
 
 ## How a cycle goes
@@ -126,8 +129,9 @@ a dispatcher's side, and the rest of proofs/ has the lemmas. None of that is in 
   counts it.
 - **The trails and the scout never panic,** and all of the above holds whatever is in them. They can
   only read the heap, and their methods return nothing for it to act on.
-- **An allocation is only refused** if it's larger than a page, or if no page is free but the one
-  that's kept back.
+- **An allocation is only refused** if it's larger than a page, or if no page is free but those that
+  are kept back. That's one page, or up to an eighth of them while the collector is still at work
+  after an earlier refusal.
 
 Where the proofs stop:
 - They take it that each `Ref` is used with the heap that it came from, which nothing checks.
@@ -142,7 +146,8 @@ Where the proofs stop:
   over a quarter more in a heap that's 32 times the size. That covers one shape of heap, and not the
   wait for memory, which the benchmarks time. Another test checks that no step asks for memory.
 - **That garbage comes back,** that an emptied page can be reused at once, that tables do go, and
-  that cycles start when they're due and end.
+  that cycles start when they're due and end. That includes a full heap's recovery while dispatchers
+  keep allocating.
 - **That steps and valid operations don't panic.** Random ones run beside a model, and everything
   reachable is compared after each. Another test races three dispatchers and a collector.
 - **That tuning changed no step's work and no report.** The untuned heap is kept in

@@ -51,17 +51,24 @@ fn Heap.work_for(edit self, budget: Size) -> Int {
 }
 
 // Finishes any cycle that's under way, and then runs a whole new one, which sees all that's garbage
-// now. Unlike `step`, it takes longer in a larger heap.
+// now. In a nearly full heap it runs more, until one has had room to empty every sparse page.
+// Unlike `step`, it takes longer in a larger heap.
 pub fn Heap.collect(edit self) {
   claim @is_tidied_from(old self) and @phase is :idle
 
   @finish_cycle()
-  @start_cycle()
-  @finish_cycle()
+  loop {
+    invariant identical(self, old self) or @is_tidied_from(old self)
+
+    @start_cycle()
+    @finish_cycle()
+    if not @is_short_of_room { return }
+  }
 }
 
 fn Heap.finish_cycle(edit self) {
   claim identical(self, old self) or @is_tidied_from(old self)
+  claim @phase is :idle
 
   while @phase is not :idle { _ = @step(1) }
 }
@@ -320,6 +327,7 @@ fn Heap.release_next_table(edit self) -> Int {
     @phase = :selecting
     @next_page = 0
     @survivor_pages = 0
+    @is_short_of_room = false
   }
 
   proof if is_valid { releasing_a_table(old @state(), @state()) }
@@ -330,4 +338,5 @@ fn Heap.end_cycle(edit self) {
   @phase = :idle
   @totals.cycles += 1
   @due_at_free_pages = @pages.free_count() / 2
+  if @is_short_of_room { @is_cycle_due = true } else { @is_recovering = false }
 }

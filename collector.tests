@@ -129,6 +129,8 @@ fn Heap.duplicate(self) -> Heap {
     phase: @phase,
     due_at_free_pages: @due_at_free_pages,
     is_cycle_due: @is_cycle_due,
+    is_short_of_room: @is_short_of_room,
+    is_recovering: @is_recovering,
     marks: @marks,
     unscanned: @unscanned,
     scout: @scout,

@@ -24,6 +24,10 @@ import ./parts/trails { Trails }
 // One page is kept back, so that the collector always has somewhere to move objects to.
 const reserved_pages = 1
 
+// A cycle only wins back about as many pages as it had to move objects to. So a heap that has run
+// out keeps back one page in this many, or dispatchers would take each one and leave it stuck.
+const recovery_share = 8
+
 pub type PageCount = Size where it > reserved_pages
 pub type PageWords = pages.PageWords
 
@@ -90,6 +94,10 @@ pub unique type Heap {
   // The next cycle is due once half of the pages that the last one left free have been taken.
   due_at_free_pages: Int,
   is_cycle_due: Bool = false,
+  // Whether the latest selection passed over a sparse page, for lack of room for its objects.
+  is_short_of_room: Bool = false,
+  // This lasts from a refused allocation to the end of a cycle that isn't short of room.
+  is_recovering: Bool = false,
   // Has a bit for each word, which marking sets if the word is part of a live object.
   marks: List<u64>,
   // The addresses of the marked objects whose references haven't been followed yet.
@@ -112,6 +120,11 @@ pub unique type Heap {
   claim @words.size == page_start(@pages.count, @pages.words_each)
   claim @marks.size * bitmap.block_size == @words.size
   claim @forwarding.page_count() == @pages.count and @forwarding.words_each() == @pages.words_each
+  // A heap only recovers after a refusal, and never once the collector has gone quiet.
+  claim if @is_recovering { @is_cycle_due or @phase is not :idle }
+  claim every pub method except [allocate] {
+    if @is_recovering { old @is_recovering }
+  }
   // These cover any method that's added later. Those that are left out say as much for themselves.
   claim every pub method except [load, store, set_value, add_root, store_root] {
     if (old self).is_sound() { @is_sound() }
@@ -121,6 +134,7 @@ pub unique type Heap {
 // Makes an empty heap of `page_count * page_words` words, of 8 bytes each.
 pub fn Heap.new(page_count: PageCount, page_words: PageWords = 4096) -> Heap {
   claim result.is_sound() and result.model == Model { objects: [], roots: [] }
+  claim not result.is_recovering
 
   word_count = page_count * page_words
   Heap {
@@ -146,10 +160,15 @@ pub fn Heap.allocate(edit self, references: Size, values: Size) -> Ref fails All
   claim if (old self).is_sound() { @follows(old self) }
   claim if (old self).is_sound() and succeeds { @holds(result, old @model.objects.size) }
 
-  // It's only refused if it's too large, or if no page is free but the one that's kept back.
+  // It's only refused if it's too large, or if no page is free but those that are kept back. That's
+  // just one, unless the collector is still at work on an earlier refusal.
   spec is_too_large = 1 + references + values > old @pages.words_each
   claim (fails :larger_than_a_page) == is_too_large
-  claim if fails :out_of_memory { old @pages.free_count() <= 1 and @is_cycle_due }
+  claim @is_recovering == (old @is_recovering or (fails :out_of_memory))
+  claim if fails :out_of_memory {
+    @is_cycle_due
+      and old @pages.free_count() <= max(1, if old @is_recovering { @pages.count / 8 } else { 0 })
+  }
 
   size = 1 + references + values
   if size > @pages.words_each { fail :larger_than_a_page }
@@ -173,9 +192,12 @@ fn Heap.find_room(edit self, size: Size) -> Int fails AllocationError {
   claim if (old self).is_sound() { @follows(old self) }
   claim if (old self).is_sound() and succeeds { @state().is_spare(result, size) }
 
-  if @pages.free_count() <= reserved_pages {
-    if @carve_beside_survivors(size) is some(address) { return address }
+  if @pages.free_count() <= @pages_kept_back() {
+    // If selection lost the rest of its last page, it might win back no more than it took.
+    is_kept_back = @is_recovering and @phase is :selecting
+    if not is_kept_back and @carve_beside_survivors(size) is some(address) { return address }
     @is_cycle_due = true
+    @is_recovering = true
     fail :out_of_memory
   }
 
@@ -184,6 +206,10 @@ fn Heap.find_room(edit self, size: Size) -> Int fails AllocationError {
   proof if before.is_consistent() { opening_a_page(before, @state(), @new_objects) }
   if @phase is :idle and @pages.free_count() <= @due_at_free_pages { @is_cycle_due = true }
   @carve_new(size) else panic("an object fits in an empty page")
+}
+
+fn Heap.pages_kept_back(self) -> Int {
+  if @is_recovering { max(@pages.count / recovery_share, reserved_pages) } else { reserved_pages }
 }
 
 inline fn Heap.carve_new(edit self, size: Size) -> Int? {

@@ -72,7 +72,7 @@ fn Heap.set_aside(edit self, size: Size) -> Int? {
   if @carve_beside_survivors(size) is some(address) { return address }
   if @survivor_pages >= @pages.free_count() {
     // The pages that this cycle frees will let the next one take more.
-    @is_cycle_due = true
+    @is_short_of_room = true
     return none
   }
 

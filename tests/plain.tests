@@ -38,6 +38,8 @@ pub unique type Heap {
   phase: Phase = :idle,
   due_at_free_pages: Int,
   is_cycle_due: Bool = false,
+  is_short_of_room: Bool = false,
+  is_recovering: Bool = false,
   marks: List<u64>,
   unscanned: List<Int> = [],
   next_page: Int = 0,
@@ -74,9 +76,12 @@ pub fn Heap.allocate(edit self, references: Size, values: Size) -> Ref fails All
 }
 
 fn Heap.find_room(edit self, size: Size) -> Int fails AllocationError {
-  if @pages.free_count() <= reserved_pages {
-    if @survivors.carve(size) is some(address) { return address }
+  free = @pages.free_count()
+  if free <= reserved_pages or (@is_recovering and free <= @pages.count / 8) {
+    may_join_survivors = not @is_recovering or @phase is not :selecting
+    if may_join_survivors and @survivors.carve(size) is some(address) { return address }
     @is_cycle_due = true
+    @is_recovering = true
     fail :out_of_memory
   }
 
@@ -180,8 +185,11 @@ pub fn Heap.step(edit self, budget: Size) -> Int {
 
 pub fn Heap.collect(edit self) {
   @finish_cycle()
-  @start_cycle()
-  @finish_cycle()
+  loop {
+    @start_cycle()
+    @finish_cycle()
+    if not @is_short_of_room { return }
+  }
 }
 
 fn Heap.finish_cycle(edit self) {
@@ -264,6 +272,7 @@ fn Heap.release_next_table(edit self) -> Int {
   @phase = :selecting
   @next_page = 0
   @survivor_pages = 0
+  @is_short_of_room = false
   1
 }
 
@@ -271,6 +280,7 @@ fn Heap.end_cycle(edit self) {
   @phase = :idle
   @totals.cycles += 1
   @due_at_free_pages = @pages.free_count() / 2
+  if @is_short_of_room { @is_cycle_due = true } else { @is_recovering = false }
 }
 
 fn Heap.select_next_page(edit self) -> Int {
@@ -300,7 +310,7 @@ fn Heap.select_next_page(edit self) -> Int {
 fn Heap.set_aside(edit self, size: Size) -> Int? {
   if @survivors.carve(size) is some(address) { return address }
   if @survivor_pages >= @pages.free_count() {
-    @is_cycle_due = true
+    @is_short_of_room = true
     return none
   }
 
