@@ -2,6 +2,7 @@
 
 import healheap { Heap, Root }
 import random
+import ./helpers { chain }
 
 const page_words = 512
 const shelf_size = 31
@@ -143,4 +144,16 @@ test "sparse pages come back from behind a long run of dense ones" {
   })
 
   expect most_free_under_demand(layout, budget: 1) >= spare_pages(layout) / 8
+}
+
+// The 400 live words take a few steps to collect, and leave room for over 900 notes.
+test "a heap of three pages that's nearly all garbage takes most of its notes" {
+  var heap = Heap(3), refusals = 0
+  _ = chain(edit heap, 50)
+  for _ in 0..20_000 {
+    _ = heap.allocate(0, 3) catch _ { refusals += 1 }
+    _ = heap.step(32)
+  }
+
+  expect refusals < 1000
 }
