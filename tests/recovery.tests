@@ -157,3 +157,32 @@ test "a heap of three pages that's nearly all garbage takes most of its notes" {
 
   expect refusals < 1000
 }
+
+type FewPages = Int where 0 <= it <= 4
+type FewIncidents = Int where 0 <= it <= 4
+type NoteSize = Int where 1 <= it <= 8
+
+// Beside the full pages and the one that's kept back, there's always room for 32 words of notes.
+test "dispatchers get to use the room that each cycle wins" (
+  full_pages: FewPages,
+  empty_pages: FewPages,
+  incidents: FewIncidents,
+  note_size: NoteSize,
+  budget: Budget,
+) {
+  var heap = Heap(full_pages + empty_pages + 2, page_words: 64)
+  _ = chain(edit heap, 8 * full_pages + incidents)
+  var notes = 0, cycles_with_refusals = Set<Int>()
+  for _ in 0..500 {
+    {
+      _ = heap.allocate(0, note_size - 1)
+      notes += 1
+    } catch _ {
+      _ = cycles_with_refusals.add(heap.report().totals.cycles)
+    }
+
+    _ = heap.step(budget)
+  }
+
+  expect notes >= (cycles_with_refusals.size - 1) * (32 / note_size)
+}
