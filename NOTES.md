@@ -29,6 +29,8 @@
   eighth of the pages are. So is the room beside the survivors, while selection is filling it.
 - A cycle is due once half of the pages that the last one left free are taken, after an allocation
   fails for lack of room, or if the last one had no room for some sparse page's objects.
+- But if a cycle saw a refusal, and leaves at most one page to allocate, the next waits for another
+  refusal. That's unless what was refused still doesn't fit, or some sparse page had no room.
 - A cycle takes at most half of the free pages, rounded up, for the objects that it moves.
 - A page that's more than half live is never moved, and its gaps aren't reused. A sparse one may stay
   too, if its objects are already packed at its start.

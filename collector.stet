@@ -121,6 +121,7 @@ fn Heap.pause_to_start_marking(edit self) -> Int {
 
   @phase = :marking
   @is_cycle_due = false
+  @largest_refused = 0
   @set_good_color(if @totals.cycles % 2 == 0 { :marked_even } else { :marked_odd })
 
   // New objects go on new pages, which this cycle leaves alone. So they needn't be marked.
@@ -338,5 +339,23 @@ fn Heap.end_cycle(edit self) {
   @phase = :idle
   @totals.cycles += 1
   @due_at_free_pages = @pages.free_count() / 2
-  if @is_short_of_room { @is_cycle_due = true } else { @is_recovering = false }
+  if @is_short_of_room {
+    @is_cycle_due = true
+  } else {
+    @is_recovering = false
+    if @largest_refused > 0 { @wait_if_on_last_page() }
+  }
+}
+
+// A cycle closes the pages that are being filled. With no other to open, that gets the next
+// allocation refused, which makes another cycle due. So dispatchers first use up the last page.
+fn Heap.wait_if_on_last_page(edit self) {
+  proved require not @is_recovering
+
+  available = @pages.free_count() - reserved_pages
+  if available > 1 { return }
+  @due_at_free_pages = 0
+  if available == 1 or @largest_refused <= max(@new_objects.room(), @survivors.room()) {
+    @is_cycle_due = false
+  }
 }

@@ -131,6 +131,7 @@ fn Heap.duplicate(self) -> Heap {
     is_cycle_due: @is_cycle_due,
     is_short_of_room: @is_short_of_room,
     is_recovering: @is_recovering,
+    largest_refused: @largest_refused,
     marks: @marks,
     unscanned: @unscanned,
     scout: @scout,

@@ -98,6 +98,8 @@ pub unique type Heap {
   is_short_of_room: Bool = false,
   // This lasts from a refused allocation to the end of a cycle that isn't short of room.
   is_recovering: Bool = false,
+  // The size of the largest object that's been refused since this cycle began.
+  largest_refused: Size = 0,
   // Has a bit for each word, which marking sets if the word is part of a live object.
   marks: List<u64>,
   // The addresses of the marked objects whose references haven't been followed yet.
@@ -198,6 +200,7 @@ fn Heap.find_room(edit self, size: Size) -> Int fails AllocationError {
     if not is_kept_back and @carve_beside_survivors(size) is some(address) { return address }
     @is_cycle_due = true
     @is_recovering = true
+    @largest_refused = max(@largest_refused, size)
     fail :out_of_memory
   }
 

@@ -31,6 +31,8 @@ pub proof fn pages_are_in_order(first: Int, second: Int, page_words: PageWords) 
 // The unused end of a page, from which objects are carved in order.
 pub data Region { next: Int = 0, end: Int = 0 }
 
+pub fn Region.room(self) -> Int { @end - @next }
+
 pub fn Region.is_full(self) -> Bool { @next == @end }
 
 // Returns the address of `size` words, if they fit.

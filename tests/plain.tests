@@ -40,6 +40,7 @@ pub unique type Heap {
   is_cycle_due: Bool = false,
   is_short_of_room: Bool = false,
   is_recovering: Bool = false,
+  largest_refused: Int = 0,
   marks: List<u64>,
   unscanned: List<Int> = [],
   next_page: Int = 0,
@@ -82,6 +83,7 @@ fn Heap.find_room(edit self, size: Size) -> Int fails AllocationError {
     if may_join_survivors and @survivors.carve(size) is some(address) { return address }
     @is_cycle_due = true
     @is_recovering = true
+    @largest_refused = max(@largest_refused, size)
     fail :out_of_memory
   }
 
@@ -221,6 +223,7 @@ fn Heap.forwarded(self, word: Int) -> Int? {
 fn Heap.pause_to_start_marking(edit self) -> Int {
   @phase = :marking
   @is_cycle_due = false
+  @largest_refused = 0
   @good_color = if @totals.cycles % 2 == 0 { :marked_even } else { :marked_odd }
 
   @pages.begin_cycle()
@@ -281,6 +284,10 @@ fn Heap.end_cycle(edit self) {
   @totals.cycles += 1
   @due_at_free_pages = @pages.free_count() / 2
   if @is_short_of_room { @is_cycle_due = true } else { @is_recovering = false }
+  if @is_short_of_room or @largest_refused == 0 or @pages.free_count() > 2 { return }
+  @due_at_free_pages = 0
+  fits = [@new_objects, @survivors].any(region => region.next + @largest_refused <= region.end)
+  if fits or @pages.free_count() == 2 { @is_cycle_due = false }
 }
 
 fn Heap.select_next_page(edit self) -> Int {

@@ -186,3 +186,16 @@ test "dispatchers get to use the room that each cycle wins" (
 
   expect notes >= (cycles_with_refusals.size - 1) * (32 / note_size)
 }
+
+// The garbage is too new for the first cycle, which only leaves the 48 words beside the incidents.
+test "steps don't go quiet until there's room for what was refused in the middle of a cycle" {
+  (size, cycles) = each((48, 1), (49, 2))
+  var heap = Heap(4, page_words: 64)
+  _ = chain(edit heap, 2)
+  heap.start_cycle()
+  for _ in 0..2 { _ = heap.allocate(0, 63) }
+  expect heap.allocate(0, size - 1) fails :out_of_memory
+
+  expect heap.step(1000) < 1000 and heap.report().totals.cycles == cycles
+  expect heap.allocate(0, size - 1) succeeds
+}
