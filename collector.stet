@@ -32,6 +32,7 @@ spec fn Heap.largest_overrun(self) -> Int { max(2 * @pages.words_each, @roots.wo
 fn Heap.work_for(edit self, budget: Size) -> Int {
   claim if (old self).is_sound() { @is_sound() and result <= budget + @largest_overrun() }
   claim @has_roots_of(old self)
+  claim if @is_recovering { old @is_recovering }
 
   var work = 0
   while work < budget {

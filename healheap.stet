@@ -350,6 +350,7 @@ pub fn Heap.add_root(edit self, target: Ref?) -> Root {
   spec is_valid = (old self).is_sound() and (old self).is_in_hand(target)
   claim @model.objects == old @model.objects
   claim if is_valid { @follows(old self) }
+  claim @has_root(result) and not (old self).has_root(result)
   claim if is_valid {
     @held_by(result) == id and @has_other_roots_of(old self, result)
   }
@@ -394,6 +395,7 @@ pub fn Heap.store_root(edit self, root: Root, target: Ref?) {
   spec is_valid = (old self).is_sound() and (old self).is_in_hand(target)
   claim @model.objects == old @model.objects
   claim if is_valid { @follows(old self) }
+  claim @has_root(root)
   claim if is_valid { @held_by(root) == id and @has_other_roots_of(old self, root) }
 
   spec before = @state()
@@ -404,7 +406,7 @@ pub fn Heap.store_root(edit self, root: Root, target: Ref?) {
 }
 
 pub fn Heap.remove_root(edit self, root: Root) {
-  claim @model.objects == old @model.objects
+  claim @model.objects == old @model.objects and not @has_root(root)
   claim if (old self).is_sound() { @follows(old self) and @has_other_roots_of(old self, root) }
 
   spec before = @state()

@@ -95,12 +95,19 @@ spec fn Heap.is_in_hand(self, object: Ref?) -> Bool { @holds(object, @id_of(obje
 // The number of the object that a Root holds.
 spec fn Heap.held_by(self, root: Root) -> Int { @state().root(@roots.find(root)) }
 
+// Whether a Root has been added, and not removed. An empty one holds nobody, as a removed one does.
+spec fn Heap.has_root(self, root: Root) -> Bool { @roots.find(root) >= 0 }
+
+spec fn Heap.keeps_root(self, before: Heap, root: Root) -> Bool {
+  @has_root(root) == before.has_root(root) and @held_by(root) == before.held_by(root)
+}
+
 spec fn Heap.has_roots_of(self, before: Heap) -> Bool {
-  every root: Root { @held_by(root) == before.held_by(root) }
+  every root: Root { @keeps_root(before, root) }
 }
 
 spec fn Heap.has_other_roots_of(self, before: Heap, changed: Root) -> Bool {
-  every root: Root { root == changed or @held_by(root) == before.held_by(root) }
+  every root: Root { root == changed or @keeps_root(before, root) }
 }
 
 // Whether the heap is sound, and each Ref that was in hand is still for the same object.

@@ -120,7 +120,7 @@ internal fn a_field_always_loads(edit heap: Heap, object: Ref, field: Size) -> R
 }
 
 internal fn a_root_always_loads(edit heap: Heap, root: Root) -> Ref? {
-  proved require heap.is_sound() and heap.roots.find(root) >= 0 and heap.can_count()
+  proved require heap.is_sound() and heap.has_root(root) and heap.can_count()
   claim never panics
   claim terminates
 
