@@ -12,6 +12,8 @@ const batch_size = 128
 // Starts a cycle, unless one is under way. This is a pause, which visits each root.
 pub fn Heap.start_cycle(edit self) {
   claim @is_tidied_from(old self)
+  claim @words == old @words and @forwarding == old @forwarding
+  claim @state().marks_only_roots_since(old @state())
 
   @turn += 1
   if @phase is :idle { _ = @pause_to_start_marking() }
@@ -33,6 +35,7 @@ fn Heap.work_for(edit self, budget: Size) -> Int {
   claim if (old self).is_sound() { @is_sound() and result <= budget + @largest_overrun() }
   claim @has_roots_of(old self)
   claim if @is_recovering { old @is_recovering }
+  claim @totals.repairs == old @totals.repairs
 
   var work = 0
   while work < budget {

@@ -132,6 +132,7 @@ pub unique type Heap {
     if (old self).is_sound() { @is_sound() }
   }
   claim every pub method except [add_root, store_root, remove_root] { @has_roots_of(old self) }
+  claim every pub method except [load, load_root] { @totals.repairs == old @totals.repairs }
 
 // Makes an empty heap of `page_count * page_words` words, of 8 bytes each.
 pub fn Heap.new(page_count: PageCount, page_words: PageWords = 4096) -> Heap {
