@@ -10,6 +10,16 @@
 - **May the usual load do more than its bit test?** One bit test decides whether a field needs
   repair, as the spec says. Beside it, a load checks its arguments, prefetches, and may note where
   it led. That's taken to be allowed, since it changes no answer and saves a third of a day's time.
+- **Should a Ref or a Root from another heap be refused?** It isn't, and can read, overwrite or
+  remove the wrong thing without warning. Telling heaps apart takes a random number in `Heap.new`,
+  and then every program that imports the package has to grant it `Random`.
+- **Should more pages be kept back all the time?** All but one can be filled, so a heap that runs out
+  needs several cycles to recover, and refuses most new objects meanwhile. Always keeping back an
+  eighth would shorten that, but a heap would hold an eighth less.
+- **Should a page that's just over half live be compacted?** The spec only has sparse pages emptied.
+  So at worst a heap is full while nearly half of it is garbage, and should be sized for that.
+- **Should a step be able to stop inside an object?** It can't, so its length depends on the page
+  size, though not on the number of pages. That only matters with pages far above the default.
 
 ## Rules that must always hold
 1. All dispatchers see one copy of each incident.

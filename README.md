@@ -49,7 +49,8 @@ demo/main.stet has three dispatchers, and prints each phase of the collector. Bu
 | `report()` | Gives the phase, the free pages, the forwarding tables still held, and totals of repairs and moves. |
 
 - **A `Ref` lasts until the next `step`, `start_cycle` or `collect`.** Keep a `Root` between
-  operations. Use both only with the heap that they came from, since nothing checks that.
+  operations. Use both only with the heap that they came from. Nothing checks that, and another heap
+  may take them for its own, and read or write the wrong object.
 - **Allocation never waits for the collector.** A budget of 8 for each word that you allocate kept up
   with a heap that's a third live. After `:out_of_memory`, keep stepping or call `collect`. One
   `collect` makes room for any object if what's live fits in half of `page_count - 2` pages.
@@ -100,11 +101,15 @@ words and one root. Give it heap sizes in MiB. These are the times of one run:
 The budget is the same in each row, but a larger heap misses the cache more. A load that needs no
 repair takes about 4 ns.
 
-**A heap takes all of its memory when it's made,** in huge pages where the system has them, so that
-no operation waits for it later. That takes about 60 ms for 256 MiB. Marks and trails add 5%, and a
-forwarding table adds 3% of its page, for as many as were ever held at once. The marking stack
-reserves as much address space as the heap, and uses a word for each object that's waiting to be
-scanned.
+**A heap takes its objects' memory when it's made,** in huge pages where the system has them, so that
+no operation waits for it later. That takes about 60 ms for 256 MiB, and marks and trails add 5%.
+The rest is taken as it's first used. A forwarding table adds 3% of its page, for as many as were
+ever held at once. The marking stack reserves as much address space as the heap, and uses a word for
+each object that's waiting to be scanned.
+
+**The longest step grows with `page_words` and with the roots,** whatever its budget. An object is
+scanned or moved whole, and one of 4 million references took 35 ms. A million roots made a pause of
+6 ms. So keep pages small, and keep incidents in an index, and not each under its own root.
 
 ## What's proved
 The heap is proved to behave like a model in which objects never move and are never freed, for any
@@ -112,14 +117,14 @@ size of heap and any order of operations and steps. model.stet has the model and
 *sound*. A new heap is, and each call keeps it so. proofs/promises.stet states the spec's rules from
 a dispatcher's side, and the rest of proofs/ has the lemmas. None of that is in the built code.
 
-- **One copy.** `load` and `load_root` return the object that was last stored there. Two Refs are
-  equal exactly when they're for the same object.
+- **One copy.** `load` and `load_root` return the object that was last stored there. Two Refs that
+  haven't expired are equal exactly when they're for the same object.
 - **No write is lost.** `value` returns what was last set, wherever the object has moved since. A
   write changes only its own field, and the collector changes none that you can see.
 - **Nothing reachable is freed or overwritten.** A new object is blank, and has room of its own.
 - **A table is held as long as a reachable reference needs it,** even once its page has been reused.
   It gives each object its own room, within what was set aside for its page.
-- **A root keeps its object** when another root is added, changed or removed.
+- **A root lasts until it's removed,** and keeps its object whatever is done with other roots.
 - **A load always ends, and never panics,** however full the heap is, unless a count in the report
   has reached 2^63. Afterward the field or root passes the bit test. If it already did, the load
   changes nothing but the trails. `repairs` counts just the loads that failed the test.
@@ -134,7 +139,7 @@ a dispatcher's side, and the rest of proofs/ has the lemmas. None of that is in 
   after an earlier refusal.
 
 Where the proofs stop:
-- They take it that each `Ref` is used with the heap that it came from, which nothing checks.
+- They take it that each `Ref` and `Root` is used with the heap that it came from, which nothing checks.
 - Apart from loads, the trails and the scout, they're about calls that return. They don't say that
   the other calls can't panic, or that a cycle ends.
 - They say what a call changes, and not how long it takes.
@@ -157,4 +162,5 @@ Where the proofs stop:
 
 ## What's checked at run time
 An expired `Ref`, a removed `Root`, a field past an object's end and a heap size that's out of range
-are a caller's mistakes, and panic.
+are a caller's mistakes, and panic. But `==` doesn't check: an expired `Ref` is just unequal to every
+newer one, even for the same object.

@@ -31,7 +31,8 @@ const recovery_share = 8
 pub type PageCount = Size where it > reserved_pages
 pub type PageWords = pages.PageWords
 
-// An object that an operation has in hand. Two Refs are equal if they're for the same object.
+// An object that an operation has in hand. Until they expire, two Refs are equal if they're for the
+// same object.
 //
 // The collector doesn't know about Refs, so they all expire when it's next called. That happens
 // even if it moves nothing, so that a mistake shows the first time. Keep a Root instead.
