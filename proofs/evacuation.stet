@@ -22,8 +22,6 @@ proof fn finding_an_unmoved_object(state: State, page: Int, address: Int) {
   prove every other in 0..state.places.size {
     Place { is_kept, size, at, .. } = state.place(other)
     not (is_kept and at <= address < at + size and is_set(state.marks, at)) or at == address
-  } by {
-    prove state.is_placed(other)
   }
 }
 
