@@ -35,7 +35,7 @@ fn Heap.work_for(edit self, budget: Size) -> Int {
   claim if (old self).is_sound() { @is_sound() and result <= budget + @largest_overrun() }
   claim @has_roots_of(old self)
   claim if @is_recovering { old @is_recovering }
-  claim @totals.repairs == old @totals.repairs
+  claim @totals.repairs == old @totals.repairs and @refusals == old @refusals
 
   var work = 0
   while work < budget {
@@ -126,6 +126,7 @@ fn Heap.pause_to_start_marking(edit self) -> Int {
   @phase = :marking
   @is_cycle_due = false
   @largest_refused = 0
+  @scanned_words = 0
   @set_good_color(if @totals.cycles % 2 == 0 { :marked_even } else { :marked_odd })
 
   // New objects go on new pages, which this cycle leaves alone. So they needn't be marked.
@@ -224,6 +225,7 @@ inline fn Heap.scan_next_object(edit self) -> Int {
   proof if is_valid { finding_an_unscanned_object(old @state(), address) }
   @keep_scout_ahead()
   head = @words[address]
+  @scanned_words += header.object_size(head)
   bitmap.set_run(edit @marks, address, header.object_size(head))
   proof if is_valid { beginning_a_scan(old @state(), @state(), address) }
   count = header.reference_count(head)
@@ -342,6 +344,7 @@ fn Heap.release_next_table(edit self) -> Int {
 fn Heap.end_cycle(edit self) {
   @phase = :idle
   @totals.cycles += 1
+  @live_words = @scanned_words
   @due_at_free_pages = @pages.free_count() / 2
   if @is_short_of_room {
     @is_cycle_due = true

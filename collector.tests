@@ -132,9 +132,12 @@ fn Heap.duplicate(self) -> Heap {
     is_short_of_room: @is_short_of_room,
     is_recovering: @is_recovering,
     largest_refused: @largest_refused,
+    refusals: @refusals,
     marks: @marks,
     unscanned: @unscanned,
     scout: @scout,
+    scanned_words: @scanned_words,
+    live_words: @live_words,
     next_page: @next_page,
     survivor_pages: @survivor_pages,
     pages_emptied: @pages_emptied,
@@ -159,6 +162,7 @@ fn run_trial(seed: Int, page_count: Int, page_words: Int, actions: Int) -> Total
 
   // However the heap was left, one collection makes room if it's not too full.
   trial.heap.collect()
+  expect trial.heap.report().live_words == trial.audit()
   if trial.audit() <= (page_count - 2) * page_words / 2 {
     expect trial.heap.allocate(0, page_words - 1) succeeds
   }

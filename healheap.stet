@@ -73,7 +73,16 @@ pub data Totals {
   pages_freed: Int = 0,
 }
 
-pub data Report { phase: Phase, free_pages: Int, tables_held: Int, totals: Totals }
+pub data Report {
+  phase: Phase,
+  free_pages: Int,
+  tables_held: Int,
+  // The size, with their headers, of the objects that the latest finished cycle's marking reached.
+  live_words: Int,
+  // The allocations that have failed with `:out_of_memory`.
+  refusals: Int,
+  totals: Totals,
+}
 
 // It's unique because a copy made by accident would be a second copy of every object.
 pub unique type Heap {
@@ -101,11 +110,15 @@ pub unique type Heap {
   is_recovering: Bool = false,
   // The size of the largest object that's been refused since this cycle began.
   largest_refused: Size = 0,
+  refusals: Int = 0,
   // Has a bit for each word, which marking sets if the word is part of a live object.
   marks: List<u64>,
   // The addresses of the marked objects whose references haven't been followed yet.
   unscanned: List<Int>,
   scout: Scout = Scout(),
+  // The size of the objects that this cycle has scanned, and of those that the last one did.
+  scanned_words: Int = 0,
+  live_words: Int = 0,
   // How far selection has got, and how many free pages it has taken.
   next_page: Int = 0,
   survivor_pages: Int = 0,
@@ -134,11 +147,12 @@ pub unique type Heap {
   }
   claim every pub method except [add_root, store_root, remove_root] { @has_roots_of(old self) }
   claim every pub method except [load, load_root] { @totals.repairs == old @totals.repairs }
+  claim every pub method except [allocate] { @refusals == old @refusals }
 
 // Makes an empty heap of `page_count * page_words` words, of 8 bytes each.
 pub fn Heap.new(page_count: PageCount, page_words: PageWords = 4096) -> Heap {
   claim result.is_sound() and result.model == Model { objects: [], roots: [] }
-  claim not result.is_recovering
+  claim not result.is_recovering and result.refusals == 0
 
   word_count = page_count * page_words
   Heap {
@@ -153,8 +167,16 @@ pub fn Heap.new(page_count: PageCount, page_words: PageWords = 4096) -> Heap {
 }
 
 pub fn Heap.report(self) -> Report {
-  tables_held = @forwarding.held.size
-  Report { phase: @phase, free_pages: @pages.free_count(), tables_held, totals: @totals }
+  claim result.refusals == @refusals
+
+  Report {
+    phase: @phase,
+    free_pages: @pages.free_count(),
+    tables_held: @forwarding.held.size,
+    live_words: @live_words,
+    refusals: @refusals,
+    totals: @totals,
+  }
 }
 
 // Makes an object whose references are empty and whose values are 0. It takes one more word than
@@ -169,6 +191,7 @@ pub fn Heap.allocate(edit self, references: Size, values: Size) -> Ref fails All
   spec is_too_large = 1 + references + values > old @pages.words_each
   claim (fails :larger_than_a_page) == is_too_large
   claim @is_recovering == (old @is_recovering or (fails :out_of_memory))
+  claim @refusals == old @refusals + Int(fails :out_of_memory)
   claim if fails :out_of_memory {
     @is_cycle_due
       and old @pages.free_count() <= max(1, if old @is_recovering { @pages.count / 8 } else { 0 })
@@ -203,6 +226,7 @@ fn Heap.find_room(edit self, size: Size) -> Int fails AllocationError {
     @is_cycle_due = true
     @is_recovering = true
     @largest_refused = max(@largest_refused, size)
+    @refusals += 1
     fail :out_of_memory
   }
 

@@ -31,6 +31,19 @@ test "allocation leaves the last page for the collector" {
   expect heap.allocate(0, 0) fails :out_of_memory
 }
 
+test "the report counts refusals for lack of room, and not for size" {
+  var heap = Heap(2, page_words: 64)
+  _ = heap.allocate(0, 63)
+  for refusals in 0..3 {
+    expect heap.allocate(0, 64) fails :larger_than_a_page
+    expect heap.report().refusals == refusals
+    expect heap.allocate(0, 0) fails :out_of_memory
+  }
+
+  heap.collect()
+  expect heap.report().refusals == 3
+}
+
 test "a root holds what was last stored in it" {
   var heap = Heap(2)
   fire = heap.allocate(0, 1)

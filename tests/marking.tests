@@ -75,3 +75,32 @@ test "a field is repaired by its first load, and not by its second" {
     expect heap.report().totals.repairs == 4
   }
 }
+
+test "live words change when a cycle ends, and count an object once however it's reached" {
+  var heap = Heap(8, page_words: 64)
+  root = chain(edit heap, 5, gap: 8)
+  _ = heap.add_root(next_of(edit heap, at_root(edit heap, root)))
+  for (before, after) in [(0, 40), (40, 32)] {
+    heap.start_cycle()
+    while heap.report().phase is not :idle {
+      expect heap.report().live_words == before
+      _ = numbers(edit heap, root)
+      _ = heap.step(1)
+    }
+
+    expect heap.report().live_words == after
+    heap.store_root(root, none)
+  }
+}
+
+test "live words leave out an object that's made during a cycle, until the next one" {
+  var heap = Heap(8, page_words: 64)
+  _ = chain(edit heap, 1)
+  heap.start_cycle()
+  _ = chain(edit heap, 2)
+  step_until(edit heap, :idle)
+  expect heap.report().live_words == 8
+
+  heap.collect()
+  expect heap.report().live_words == 24
+}

@@ -41,6 +41,9 @@ pub unique type Heap {
   is_short_of_room: Bool = false,
   is_recovering: Bool = false,
   largest_refused: Int = 0,
+  refusals: Int = 0,
+  marked_words: Int = 0,
+  live_words: Int = 0,
   marks: List<u64>,
   unscanned: List<Int> = [],
   next_page: Int = 0,
@@ -63,8 +66,14 @@ pub fn Heap.new(page_count: Size, page_words: PageWords = 4096) -> Heap {
 }
 
 pub fn Heap.report(self) -> Report {
-  tables_held = @forwarding.held.size
-  Report { phase: @phase, free_pages: @pages.free_count(), tables_held, totals: @totals }
+  Report {
+    phase: @phase,
+    free_pages: @pages.free_count(),
+    tables_held: @forwarding.held.size,
+    live_words: @live_words,
+    refusals: @refusals,
+    totals: @totals,
+  }
 }
 
 pub fn Heap.allocate(edit self, references: Size, values: Size) -> Ref fails AllocationError {
@@ -84,6 +93,7 @@ fn Heap.find_room(edit self, size: Size) -> Int fails AllocationError {
     @is_cycle_due = true
     @is_recovering = true
     @largest_refused = max(@largest_refused, size)
+    @refusals += 1
     fail :out_of_memory
   }
 
@@ -257,6 +267,7 @@ fn Heap.mark(edit self, address: Int) {
 fn Heap.scan_next_object(edit self) -> Int {
   address = @unscanned.pop() else {
     @phase = :releasing
+    @marked_words = bitmap.count(@marks)
     return 1
   }
 
@@ -282,6 +293,7 @@ fn Heap.release_next_table(edit self) -> Int {
 fn Heap.end_cycle(edit self) {
   @phase = :idle
   @totals.cycles += 1
+  @live_words = @marked_words
   @due_at_free_pages = @pages.free_count() / 2
   if @is_short_of_room { @is_cycle_due = true } else { @is_recovering = false }
   if @is_short_of_room or @largest_refused == 0 or @pages.free_count() > 2 { return }
