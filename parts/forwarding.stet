@@ -3,6 +3,9 @@
 // A page's live words move to one stretch of memory and keep their order. So a word's new address
 // is the start of that stretch plus the number of live words before it, and a table needs no entry
 // for each object. Tables are outside the heap, so they can outlast their pages.
+//
+// The stretch may have one break in it, so that a page's objects can fill the end of one page and
+// go on at the start of another.
 
 import ./bitmap { BitIndex, count_between, is_set }
 import ./memory
@@ -10,6 +13,16 @@ import ./pages { PageWords, page_of, page_start }
 
 // Describes 64 words: which of them were live, and where the first of those goes.
 data Block { live: u64 = 0, destination: Size = 0 }
+
+// The difference between two addresses.
+pub type Distance = Int where -(1 << 56) <= it <= 1 << 56
+
+// The break in a page's stretch. The words from this address on go further by `distance`.
+pub data Jump { from: Int = 0, distance: Distance = 0 }
+
+pub fn Jump.distance_for(self, address: Int) -> Int {
+  if address < @from { 0 } else { @distance }
+}
 
 const no_table = -1
 
@@ -21,6 +34,7 @@ pub type Forwarding {
   blocks: List<Block>,
   // Where each page's table starts in `blocks`, or `no_table`.
   first_blocks: List<Int>,
+  jumps: List<Jump>,
   // The pages that have a table, in the order that they got it.
   pub readonly held: List<Int>,
   page_words: ProofOnly<PageWords>,
@@ -28,6 +42,7 @@ pub type Forwarding {
   ranks: ProofOnly<List<Int>>,
 }
   claim @page_words == 1 << @page_shift and @ranks.size == @first_blocks.size
+  claim @jumps.size == @first_blocks.size
   claim @blocks.size * bitmap.block_size == page_start(@held.size, @page_words)
   claim every rank, page in @held { 0 <= page < @ranks.size and @ranks[page] == rank }
   claim every page, rank in @ranks {
@@ -64,7 +79,10 @@ pub spec fn Forwarding.destination_of(self, address: Int) -> Int {
 
   if not @covers(address) { return address }
   block = @blocks.get(@block_of(address)) else return address
-  block.destination + bitmap.count_below(block.live, address.floor_mod(bitmap.block_size))
+  jump = @jumps.get(page_of(address, @page_words)) else return address
+  block.destination
+    + bitmap.count_below(block.live, address.floor_mod(bitmap.block_size))
+    + if address < jump.from { 0 } else { jump.distance }
 }
 
 spec fn Forwarding.block_of(self, address: Int) -> Int {
@@ -94,6 +112,7 @@ pub fn Forwarding.new(page_count: Size, page_words: PageWords) -> Forwarding {
     page_shift: page_words.trailing_zeros(),
     blocks: memory.room_for(page_count * page_words / bitmap.block_size, Block {}),
     first_blocks: memory.mapped(page_count, no_table),
+    jumps: memory.mapped(page_count, Jump {}),
     held: memory.room_for(page_count, 0),
     page_words: proof_only(page_words),
     ranks: proof_only(range_list(0, page_count).map(_ => -1)),
@@ -101,12 +120,19 @@ pub fn Forwarding.new(page_count: Size, page_words: PageWords) -> Forwarding {
 }
 
 // Gives a page a table, which sends the words that are set in its `marks` to `destination`.
-pub fn Forwarding.add_table(edit self, page: Size, marks: [u64], destination: Int) {
+pub fn Forwarding.add_table(
+  edit self,
+  page: Size,
+  marks: [u64],
+  destination: Int,
+  jump: Jump = Jump {},
+) {
   require @first_blocks[page] == no_table
   require marks.size * bitmap.block_size == 1 << @page_shift
   spec start = page_start(page, old @page_words)
   claim every address in start..start + @page_words {
-    @destination_of(address) == destination + count_between(marks, 0, address - start)
+    @destination_of(address)
+      == destination + count_between(marks, 0, address - start) + jump.distance_for(address)
   }
 
   claim @held == old @held + [page] and @is_like(old self, except_page: page)
@@ -114,10 +140,12 @@ pub fn Forwarding.add_table(edit self, page: Size, marks: [u64], destination: In
   first = @blocks.size
   append_table(edit @blocks, marks, destination)
   @first_blocks[page] = first
+  @jumps[page] = jump
   @ranks = proof_only(@ranks.with_item_at(page, @held.size))
   @held.push(page)
   prove every address in start..start + @page_words {
-    @destination_of(address) == destination + count_between(marks, 0, address - start)
+    @destination_of(address)
+      == destination + count_between(marks, 0, address - start) + jump.distance_for(address)
   } by {
     offset = address - start
     bitmap.part_of_block_counts(marks, offset / 64, offset % 64)
@@ -172,7 +200,8 @@ pub fn Forwarding.new_address(self, address: Size) -> Int? {
 
   if not @has_table_for(address) { return none }
   block = @blocks[@block_for(address)]
-  block.destination + bitmap.count_below(block.live, address % bitmap.block_size)
+  jump = @jumps[@page_for(address)].distance_for(address)
+  block.destination + bitmap.count_below(block.live, address % bitmap.block_size) + jump
 }
 
 // Prefetches what `new_address` would read. It's harmless if the word's page has no table.
