@@ -55,18 +55,21 @@ fn Heap.work_for(edit self, budget: Size) -> Int {
 }
 
 // Finishes any cycle that's under way, and then runs a whole new one, which sees all that's garbage
-// now. In a nearly full heap it runs more, until one has had room to empty every sparse page.
-// Unlike `step`, it takes longer in a larger heap.
+// now. In a nearly full heap it runs more, until one has had room for every page that it wanted to
+// empty. After a refusal, that's all that are worth it. Unlike `step`, it takes longer in a larger
+// heap.
 pub fn Heap.collect(edit self) {
   claim @is_tidied_from(old self) and @phase is :idle
 
+  follows_refusal = @is_recovering
   @finish_cycle()
+  if follows_refusal { @want_free_pages(@pages.count) }
   loop {
     invariant identical(self, old self) or @is_tidied_from(old self)
 
     @start_cycle()
     @finish_cycle()
-    if not @is_short_of_room { return }
+    if not @has_pages_waiting() { return }
   }
 }
 
@@ -131,6 +134,7 @@ fn Heap.pause_to_start_marking(edit self) -> Int {
 
   // New objects go on new pages, which this cycle leaves alone. So they needn't be marked.
   @pages.begin_cycle()
+  @unfilled_page = if @survivors.is_full() { none } else { @survivors.next / @pages.words_each }
   @new_objects = Region {}
   @survivors = Region {}
   spec is_valid = (old self).is_sound() and old @phase is :idle
@@ -330,13 +334,7 @@ fn Heap.release_next_table(edit self) -> Int {
   spec is_valid = (old self).is_sound() and old @phase is :releasing
   claim if is_valid { @is_sound() }
 
-  if not @forwarding.release_table() {
-    @phase = :selecting
-    @next_page = 0
-    @survivor_pages = 0
-    @is_short_of_room = false
-  }
-
+  if not @forwarding.release_table() { @begin_selecting() }
   proof if is_valid { releasing_a_table(old @state(), @state()) }
   1
 }
@@ -346,13 +344,21 @@ fn Heap.end_cycle(edit self) {
   @totals.cycles += 1
   @live_words = @scanned_words
   @due_at_free_pages = @pages.free_count() / 2
-  if @is_short_of_room {
+  if @pages.free_count() >= @pages_wanted { @has_fuller_pages_waiting = false }
+  if @has_pages_waiting() {
     @is_cycle_due = true
+
+    // More pages may grow fit to empty in every cycle, so dispatchers can't wait for the last one.
+    has_won_enough = @pages.free_count() >= max(@pages.count / recovery_share, reserved_pages + 1)
+    if has_won_enough and not @is_short_of_room { @is_recovering = false }
   } else {
+    @pages_wanted = 0
     @is_recovering = false
     if @largest_refused > 0 { @wait_if_on_last_page() }
   }
 }
+
+fn Heap.has_pages_waiting(self) -> Bool { @is_short_of_room or @has_fuller_pages_waiting }
 
 // A cycle closes the pages that are being filled. With no other to open, that gets the next
 // allocation refused, which makes another cycle due. So dispatchers first use up the last page.

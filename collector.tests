@@ -130,6 +130,8 @@ fn Heap.duplicate(self) -> Heap {
     due_at_free_pages: @due_at_free_pages,
     is_cycle_due: @is_cycle_due,
     is_short_of_room: @is_short_of_room,
+    has_fuller_pages_waiting: @has_fuller_pages_waiting,
+    pages_wanted: @pages_wanted,
     is_recovering: @is_recovering,
     largest_refused: @largest_refused,
     refusals: @refusals,
@@ -138,6 +140,9 @@ fn Heap.duplicate(self) -> Heap {
     scout: @scout,
     scanned_words: @scanned_words,
     live_words: @live_words,
+    unfilled_page: @unfilled_page,
+    pass_limit: @pass_limit,
+    is_last_pass: @is_last_pass,
     next_page: @next_page,
     survivor_pages: @survivor_pages,
     pages_emptied: @pages_emptied,

@@ -12,7 +12,7 @@ part proofs/marking
 part proofs/selection, proofs/evacuation, proofs/promises
 
 import ./parts/bitmap { count_between, is_set }
-import ./parts/forwarding { Forwarding }
+import ./parts/forwarding { Forwarding, Jump }
 import ./parts/header
 import ./parts/memory
 import ./parts/pages { Pages, Region, page_of, page_start }
@@ -54,8 +54,8 @@ AllocationError is Shown {
   }
 }
 
-// A cycle marks what's live, releases the last cycle's forwarding tables, selects the sparse pages
-// and relocates their objects.
+// A cycle marks what's live, releases the last cycle's forwarding tables, selects the pages to
+// empty and relocates their objects.
 pub type Phase = idle | marking | releasing | selecting | relocating
 
 // What the collector has done since the heap was made.
@@ -106,7 +106,11 @@ pub unique type Heap {
   is_cycle_due: Bool = false,
   // Whether the latest selection passed over a sparse page, for lack of room for its objects.
   is_short_of_room: Bool = false,
-  // This lasts from a refused allocation to the end of a cycle that isn't short of room.
+  // Whether it passed over a fuller page for that reason.
+  has_fuller_pages_waiting: Bool = false,
+  // While room is short, fuller pages are emptied until this many pages are free. Otherwise it's 0.
+  pages_wanted: Int = 0,
+  // This lasts from a refused allocation until the collector can do without the pages kept back.
   is_recovering: Bool = false,
   // The size of the largest object that's been refused since this cycle began.
   largest_refused: Size = 0,
@@ -119,7 +123,12 @@ pub unique type Heap {
   // The size of the objects that this cycle has scanned, and of those that the last one did.
   scanned_words: Int = 0,
   live_words: Int = 0,
-  // How far selection has got, and how many free pages it has taken.
+  // The page that `survivors` was on when this cycle began, until selection has looked at it.
+  unfilled_page: Int? = none,
+  // The most live words that a page may have for this pass of selection to empty it.
+  pass_limit: Int = 0,
+  is_last_pass: Bool = true,
+  // How far the pass has got, and how many free pages selection has taken.
   next_page: Int = 0,
   survivor_pages: Int = 0,
   // How far relocation has got through the pages that have tables, and through the next of them.
@@ -221,7 +230,7 @@ fn Heap.find_room(edit self, size: Size) -> Int fails AllocationError {
 
   if @pages.free_count() <= @pages_kept_back() {
     // If selection lost the rest of its last page, it might win back no more than it took.
-    is_kept_back = @is_recovering and @phase is :selecting
+    is_kept_back = @is_recovering and (@phase is :selecting or @has_fuller_pages_waiting)
     if not is_kept_back and @carve_beside_survivors(size) is some(address) { return address }
     @is_cycle_due = true
     @is_recovering = true

@@ -44,6 +44,7 @@ spec data State {
   marks: [u64],
   unscanned: [Int],
   scanning: Int,
+  // How far the last pass of selection has got.
   next_page: Int,
   pages_emptied: Int,
   next_offset: Int,
@@ -66,7 +67,7 @@ spec fn Heap.state(self) -> State {
     marks: @marks,
     unscanned: @unscanned,
     scanning: @scanning,
-    next_page: @next_page,
+    next_page: if @is_last_pass { @next_page } else { 0 },
     pages_emptied: @pages_emptied,
     next_offset: @next_offset,
   }
@@ -218,7 +219,7 @@ spec fn marking_color(cycles: Int) -> Color {
 
 // Pages. One that's in use is undecided, being emptied or settled.
 
-// Marking covers it, and selection hasn't come to it.
+// Marking covers it, and selection hasn't decided what to do with it.
 spec fn State.is_undecided(self, page: Int) -> Bool {
   @pages.is_old(page)
     and (@phase is :marking | :releasing or (@phase is :selecting and page >= @next_page))

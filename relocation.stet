@@ -8,79 +8,154 @@ part of healheap
 // A step prefetches what's this many words further on in the page, for the next step to move.
 const move_lookahead = 2 * bitmap.block_size
 
-// Decides what to do with the next page. One that's more than half live stays as it is.
+// Room is short once dispatchers have at most one page in this many left, and until they have one
+// in that many.
+const short_share = 8
+const wanted_share = 4
+
+// Where a page's live words go.
+data Route { start: Int, jump: Jump = Jump {} }
+
+// A place between two objects, with the live words and the objects that its page has before it.
+data Cut { address: Int, words: Int = 0, objects: Int = 0 }
+
+fn Heap.begin_selecting(edit self) {
+  if @pages.free_count() - reserved_pages <= @pages.count / short_share {
+    @want_free_pages(reserved_pages + @pages.count.ceil_div(wanted_share))
+  }
+
+  @phase = :selecting
+  @pass_limit = @pages.words_each / 2
+  @is_last_pass = not @is_room_short()
+  @next_page = 0
+  @survivor_pages = 0
+  @is_short_of_room = false
+  @has_fuller_pages_waiting = false
+}
+
+// Room is never short in a heap of two pages, since half of them are free even when it's full.
+fn Heap.want_free_pages(edit self, count: Int) {
+  if @pages.count > 2 * reserved_pages { @pages_wanted = max(@pages_wanted, count) }
+}
+
+fn Heap.is_room_short(self) -> Bool { @pages_wanted > 0 }
+
+// The most live words that a page may have for this cycle to empty it. Four fifths would just keep
+// the promise about capacity, but would leave a heap that's near it with hardly a page free.
+fn Heap.fullest_to_empty(self) -> Int {
+  if @is_room_short() { @pages.words_each / 8 * 7 } else { @pages.words_each / 2 }
+}
+
 fn Heap.select_next_page(edit self) -> Int {
   spec is_valid = (old self).is_sound() and old @phase is :selecting
   claim if is_valid { @is_sound() and result <= @pages.words_each }
 
-  page = @next_page
-  if page == @pages.count { return @pause_to_start_relocating() }
-  if not @pages.predates_cycle(page) {
-    @next_page += 1
-    proof if is_valid { skipping_a_page(old @state(), @state()) }
-    return 1
+  // With one page free, a cycle may win less than a page. That adds up only if the next one starts
+  // by filling the same page.
+  if not @is_last_pass and @unfilled_page.take() is some(page) { return @select_page(page) }
+  if @next_page == @pages.count {
+    return if @is_last_pass { @pause_to_start_relocating() } else { @begin_next_pass() }
   }
+
+  work = @select_page(@next_page)
+  spec before = @state()
+  @next_page += 1
+  proof if is_valid and @is_last_pass { skipping_a_page(before, @state()) }
+  work
+}
+
+// While room is short, each pass takes pages that are up to an eighth fuller than the last one did.
+// So what room there is goes to those that win the most.
+fn Heap.begin_next_pass(edit self) -> Int {
+  pages_to_be_free = @pages.free_count() + @forwarding.held.size
+  goes_further = pages_to_be_free < @pages_wanted and not @has_pages_waiting()
+  if goes_further { @pass_limit += @pages.words_each / 8 }
+  @is_last_pass = not goes_further or @pass_limit == @fullest_to_empty()
+  @next_page = 0
+  1
+}
+
+// Decides what to do with a page, unless it leaves that to a later pass.
+fn Heap.select_page(edit self, page: Int) -> Int {
+  if not @pages.predates_cycle(page) { return 1 }
 
   first = @pages.start_of(page) / bitmap.block_size
   end = @pages.start_of(page + 1) / bitmap.block_size
   live_words = bitmap.count(@marks[first..end])
-  is_sparse = 0 < live_words <= @pages.words_each / 2
-  proof if is_valid { reading_page_marks(@state(), first, end) }
+  is_worth_emptying = 0 < live_words <= @fullest_to_empty()
+  var work = end - first
 
   // Other pages' objects can join those of a page that's packed already. Otherwise a quiet heap
   // would move its last few objects in every cycle, and always hold a table for them.
-  is_packed =
-    is_sparse and @survivors.is_full() and bitmap.first_gap(@marks[first..end]) == live_words
-  if is_sparse and not is_packed and @set_aside(live_words) is some(destination) {
-    spec before = @state()
-    @forwarding.add_table(page, @marks[first..end], destination)
-    @next_page += 1
-    @places = proof_only(@state().places_once_chosen(page))
-    proof if is_valid {
-      choosing_a_page(before, @state(), @marks[first..end], destination)
+  is_packed = is_worth_emptying
+    and @survivors.is_full()
+    and bitmap.first_gap(@marks[first..end]) == live_words
+  if is_worth_emptying and not is_packed {
+    if live_words > @pass_limit {
+      if not @is_last_pass { return work }
+    } else if @set_aside(page, live_words, edit work) is some(route) {
+      @forwarding.add_table(page, @marks[first..end], route.start, route.jump)
+      @pages.renew(page)
+      @places = proof_only(@state().places_once_chosen(page))
+      return work
     }
-
-    return end - first
   }
 
-  spec before = @state()
   bitmap.clear_blocks(edit @marks, first, end)
-  @next_page += 1
-  spec settled = @state()
-  proof if is_valid { settling_a_page(before, settled) }
-  proof if is_valid and (live_words == 0 or is_packed) {
-    finding_room_after(before, settled, before.marks[first..end])
-  }
-
+  @pages.renew(page)
   if live_words == 0 {
     @free_page(page)
   } else if is_packed {
     @survivors = @pages.room_after(page, live_words)
-    proof if is_valid { reopening_a_page(settled, @state()) }
   }
 
-  end - first
+  work
 }
 
-// Finds room for a page's survivors. It takes at most half of the free pages, rounded up, because
-// dispatchers go on allocating while the objects move.
-fn Heap.set_aside(edit self, size: Size) -> Int? {
-  proved require size > 0
-  claim if (old @state()).is_consistent() { @state().has_carved(result, size) }
-  claim every page in 0..@pages.count { not (old @pages).is_old(page) or @pages.is_old(page) }
+// Finds room for a page's survivors, and adds to `work` for the objects that it has to read.
+fn Heap.set_aside(edit self, page: Int, live_words: Size, edit work: Int) -> Route? {
+  proved require live_words > 0
 
-  if @carve_beside_survivors(size) is some(address) { return address }
-  if @survivor_pages >= @pages.free_count() {
+  if @carve_beside_survivors(live_words) is some(start) { return Route { start } }
+  is_sparse = live_words <= @pages.words_each / 2
+  if not @may_take_page(is_sparse) {
     // The pages that this cycle frees will let the next one take more.
-    @is_short_of_room = true
+    if is_sparse { @is_short_of_room = true } else { @has_fuller_pages_waiting = true }
     return none
   }
 
+  // No two fuller pages fit in one, so while room is short, the first objects fill the last page.
+  cut = @find_cut(page, room: if @is_room_short() { @survivors.room() } else { 0 })
+  work += cut.objects
+
+  // Every move has to win room, or cycles could go on for ever. A sparse page's always does.
+  wasted = @survivors.room() - cut.words
+  if not is_sparse and 2 * wasted > @pages.words_each - live_words { return none }
+
+  start = @survivors.next
   @survivor_pages += 1
-  spec before = @state()
   @survivors = @pages.open()
-  proof if before.is_consistent() { opening_a_page(before, @state(), @survivors) }
-  @carve_beside_survivors(size) else panic("half a page fits in an empty page")
+  rest = @carve_beside_survivors(live_words - cut.words) else panic("they fit in an empty page")
+  Route { start, jump: Jump { from: cut.address, distance: rest - (start + cut.words) } }
+}
+
+// Selection takes at most half of the free pages, rounded up, because dispatchers go on allocating
+// while the objects move. But fuller pages win so little that they need all those kept back.
+fn Heap.may_take_page(self, is_sparse: Bool) -> Bool {
+  @pages.free_count() > if @is_recovering and not is_sparse { 0 } else { @survivor_pages }
+}
+
+// Passes as many of a page's live objects as fit in `room`, which has to be too small for them all.
+fn Heap.find_cut(self, page: Int, room: Int) -> Cut {
+  var cut = Cut { address: @pages.start_of(page) }
+  while cut.words < room {
+    address = bitmap.next_set(@marks, cut.address)
+    size = header.object_size(@words[address])
+    if cut.words + size > room { break }
+    cut = Cut { address: address + size, words: cut.words + size, objects: cut.objects + 1 }
+  }
+
+  cut
 }
 
 // Roots are repaired as they're loaded, like fields, so this pause only has to change the color.

@@ -96,6 +96,21 @@ pub fn first_gap(blocks: [u64]) -> Int {
   at * block_size + (~blocks[at]).trailing_zeros()
 }
 
+// Returns the index of the first bit that's set from `start` on. There has to be one.
+pub fn next_set(blocks: [u64], start: Size) -> Size {
+  claim result >= start and is_set(blocks, result)
+  claim every at in start..result { not is_set(blocks, at) }
+
+  var block = start / block_size
+  var rest = blocks[block] & mask_between(start % block_size, block_size - 1)
+  while rest == 0 {
+    block += 1
+    rest = blocks[block]
+  }
+
+  block * block_size + rest.trailing_zeros()
+}
+
 // Counts the bits of one block that are set below `bit`.
 pub fn count_below(block: u64, bit: BitIndex) -> Int {
   (block & ~(u64.max_value() <<% bit)).count_ones()

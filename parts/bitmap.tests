@@ -18,3 +18,12 @@ test "setting a bit leaves the others alone" {
 }
 
 test "a full bitmap's first gap is at its end" { expect first_gap([u64.max_value(); 2]) == 128 }
+
+test "the next set bit is found from anywhere before it" {
+  var blocks = [u64(0); 4]
+  indexes = [0, 5, 63, 64, 255]
+  for index in indexes { set(edit blocks, index) }
+  for start in 0..256 {
+    expect next_set(blocks, start) == indexes.first_where(at => at >= start)
+  }
+}

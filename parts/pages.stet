@@ -110,11 +110,20 @@ pub fn Pages.begin_cycle(edit self) {
   @cycle += 1
 }
 
-// Whether a page has been in use since before this cycle began, so that marking covers it.
+// Whether a page has been in use since before this cycle began, so that marking covers it, and
+// hasn't been renewed since.
 pub fn Pages.predates_cycle(self, page: Int) -> Bool {
   claim result == @is_old(page)
 
   @opened_in[page] is some(cycle) and cycle < @cycle
+}
+
+// From now on, the page counts as one that this cycle opened.
+pub fn Pages.renew(edit self, page: Int) {
+  require @opened_in[page] is not none
+  claim @is_in_use(page) and not @is_old(page) and @is_like(old self, except_page: page)
+
+  @opened_in[page] = @cycle
 }
 
 // Puts a free page in use, and returns all of its room.

@@ -49,3 +49,31 @@ pub fn fill_with_garbage(edit heap: Heap) {
     _ = incident(edit heap, -1) catch _ { return }
   }
 }
+
+// A record takes 4 words.
+pub fn record(edit heap: Heap) -> Ref { heap.allocate(references: 0, values: 3) }
+
+pub data Kept { root: Root, number: Int }
+
+// Makes numbered records, and gives a root to the first `keep` in every `of`.
+pub fn make_records(edit heap: Heap, count: Int, keep: Int, of: Int) -> List<Kept> {
+  var kept = List<Kept>()
+  for number in 0..count {
+    object = record(edit heap)
+    heap.set_value(object, 0, number)
+    if number % of < keep { kept.push(Kept { root: heap.add_root(object), number }) }
+  }
+
+  kept
+}
+
+// Does so in a new heap with pages of 64 words, until one is refused.
+pub fn fill_with_records(edit heap: Heap, keep: Int, of: Int) -> List<Kept> {
+  kept = make_records(edit heap, 16 * (heap.report().free_pages - 1), keep, of)
+  expect record(edit heap) fails :out_of_memory
+  kept
+}
+
+pub fn have_their_numbers(edit heap: Heap, records: [Kept]) -> Bool {
+  records.all(kept => heap.value(at_root(edit heap, kept.root), 0) == kept.number)
+}

@@ -2,7 +2,7 @@
 // answers, down to each step's work and each count in a report. To change a rule, change both.
 
 import healheap { AllocationError, Phase, Report, Totals }
-import ../parts/bitmap { BitIndex }
+import ../parts/bitmap
 import ../parts/header
 import ../parts/pages { PageWords, Pages, Region }
 import ../parts/roots { Root, Roots }
@@ -39,6 +39,8 @@ pub unique type Heap {
   due_at_free_pages: Int,
   is_cycle_due: Bool = false,
   is_short_of_room: Bool = false,
+  has_fuller_pages_waiting: Bool = false,
+  pages_wanted: Int = 0,
   is_recovering: Bool = false,
   largest_refused: Int = 0,
   refusals: Int = 0,
@@ -46,7 +48,12 @@ pub unique type Heap {
   live_words: Int = 0,
   marks: List<u64>,
   unscanned: List<Int> = [],
-  next_page: Int = 0,
+  unfilled_page: Int? = none,
+  // The next is last.
+  pages_to_visit: List<Int> = [],
+  decided: Set<Int> = Set(),
+  pass_eighths: Int = 0,
+  is_last_pass: Bool = true,
   survivor_pages: Int = 0,
   pages_emptied: Int = 0,
   next_offset: Int = 0,
@@ -88,7 +95,8 @@ pub fn Heap.allocate(edit self, references: Size, values: Size) -> Ref fails All
 fn Heap.find_room(edit self, size: Size) -> Int fails AllocationError {
   free = @pages.free_count()
   if free <= reserved_pages or (@is_recovering and free <= @pages.count / 8) {
-    may_join_survivors = not @is_recovering or @phase is not :selecting
+    may_join_survivors =
+      not @is_recovering or (@phase is not :selecting and not @has_fuller_pages_waiting)
     if may_join_survivors and @survivors.carve(size) is some(address) { return address }
     @is_cycle_due = true
     @is_recovering = true
@@ -196,11 +204,13 @@ pub fn Heap.step(edit self, budget: Size) -> Int {
 }
 
 pub fn Heap.collect(edit self) {
+  wants_every_page = @is_recovering and @pages.count > 2
   @finish_cycle()
+  if wants_every_page { @pages_wanted = @pages.count }
   loop {
     @start_cycle()
     @finish_cycle()
-    if not @is_short_of_room { return }
+    if not @is_short_of_room and not @has_fuller_pages_waiting { return }
   }
 }
 
@@ -237,6 +247,7 @@ fn Heap.pause_to_start_marking(edit self) -> Int {
   @good_color = if @totals.cycles % 2 == 0 { :marked_even } else { :marked_odd }
 
   @pages.begin_cycle()
+  @unfilled_page = if @survivors.room() > 0 { @survivors.end / @pages.words_each - 1 } else { none }
   @new_objects = Region {}
   @survivors = Region {}
   for position in 0..@roots.words.size {
@@ -284,58 +295,134 @@ fn Heap.scan_next_object(edit self) -> Int {
 fn Heap.release_next_table(edit self) -> Int {
   if @forwarding.release_table() { return 1 }
   @phase = :selecting
-  @next_page = 0
   @survivor_pages = 0
   @is_short_of_room = false
+  @has_fuller_pages_waiting = false
+  if @pages.count > 2 and 8 * (@pages.free_count() - 1) <= @pages.count {
+    @pages_wanted = max(@pages_wanted, 1 + (@pages.count + 3) / 4)
+  }
+
+  @decided.clear()
+  @plan_pass(eighths: 4, is_last: @pages_wanted == 0)
+  if @pages_wanted > 0 and @unfilled_page is some(page) { @pages_to_visit.push(page) }
   1
 }
 
+fn Heap.plan_pass(edit self, eighths: Int, is_last: Bool) {
+  @pass_eighths = eighths
+  @is_last_pass = is_last
+  @pages_to_visit = List.filled_by(@pages.count, page => page).reversed()
+}
+
 fn Heap.end_cycle(edit self) {
+  free = @pages.free_count()
   @phase = :idle
   @totals.cycles += 1
   @live_words = @marked_words
-  @due_at_free_pages = @pages.free_count() / 2
-  if @is_short_of_room { @is_cycle_due = true } else { @is_recovering = false }
-  if @is_short_of_room or @largest_refused == 0 or @pages.free_count() > 2 { return }
+  @due_at_free_pages = free / 2
+  @has_fuller_pages_waiting = @has_fuller_pages_waiting and free < @pages_wanted
+  is_still_full = @has_fuller_pages_waiting and (free < 2 or free < @pages.count / 8)
+  @is_recovering = @is_recovering and (@is_short_of_room or is_still_full)
+  if @is_short_of_room or @has_fuller_pages_waiting {
+    @is_cycle_due = true
+    return
+  }
+
+  @pages_wanted = 0
+  if @largest_refused == 0 or free > 2 { return }
   @due_at_free_pages = 0
   fits = [@new_objects, @survivors].any(region => region.next + @largest_refused <= region.end)
-  if fits or @pages.free_count() == 2 { @is_cycle_due = false }
+  if fits or free == 2 { @is_cycle_due = false }
 }
 
 fn Heap.select_next_page(edit self) -> Int {
-  if @next_page == @pages.count { return @pause_to_start_relocating() }
-  page = @next_page
-  @next_page += 1
-  if not @pages.predates_cycle(page) { return 1 }
+  if @pages_to_visit.pop() is some(page) { return @visit(page) }
+  if @is_last_pass { return @pause_to_start_relocating() }
+  has_enough = @pages.free_count() + @forwarding.held.size >= @pages_wanted
+  if has_enough or @is_short_of_room or @has_fuller_pages_waiting {
+    @plan_pass(@pass_eighths, is_last: true)
+  } else {
+    @plan_pass(@pass_eighths + 1, is_last: @pass_eighths == 6)
+  }
 
+  1
+}
+
+fn Heap.visit(edit self, page: Int) -> Int {
+  if not @pages.predates_cycle(page) or @decided.has(page) { return 1 }
   first = @pages.start_of(page) / bitmap.block_size
   end = @pages.start_of(page + 1) / bitmap.block_size
   live_words = bitmap.count(@marks[first..end])
+  eighths = (8 * live_words).ceil_div(@pages.words_each)
+  var work = end - first, is_chosen = false
   if live_words == 0 {
     @free_page(page)
-  } else if live_words <= @pages.words_each / 2 {
+  } else if eighths <= if @pages_wanted > 0 { 7 } else { 4 } {
     if @survivors.is_full() and bitmap.first_gap(@marks[first..end]) == live_words {
       @survivors = @pages.room_after(page, live_words)
-    } else if @set_aside(live_words) is some(destination) {
-      @forwarding.add_table(page, @marks[first..end], destination)
-      return end - first
+    } else if eighths <= @pass_eighths {
+      is_chosen = @choose(page, live_words, edit work)
+    } else if not @is_last_pass {
+      return work
     }
   }
 
-  @marks[first..end].fill(0)
-  end - first
+  _ = @decided.add(page)
+  if not is_chosen { @marks[first..end].fill(0) }
+  work
 }
 
-fn Heap.set_aside(edit self, size: Size) -> Int? {
-  if @survivors.carve(size) is some(address) { return address }
-  if @survivor_pages >= @pages.free_count() {
-    @is_short_of_room = true
-    return none
+// Gives each of a page's live objects its room, or returns false if they're to stay.
+fn Heap.choose(edit self, page: Int, live_words: Int, edit work: Int) -> Bool {
+  objects = @live_objects_on(page)
+  var fitting = objects.size
+  if live_words > @survivors.room() {
+    is_sparse = 2 * live_words <= @pages.words_each
+    may_take_all = @is_recovering and not is_sparse
+    if @pages.free_count() == 0 or (@survivor_pages >= @pages.free_count() and not may_take_all) {
+      if is_sparse { @is_short_of_room = true } else { @has_fuller_pages_waiting = true }
+      return false
+    }
+
+    var left = @survivors.room()
+    fitting = 0
+    while @pages_wanted > 0 and objects[fitting].size <= left {
+      left -= objects[fitting].size
+      fitting += 1
+    }
+
+    work += fitting
+    if not is_sparse and left > (@pages.words_each - live_words) / 2 { return false }
   }
 
-  @survivor_pages += 1
-  @survivors = @pages.open()
-  @survivors.carve(size) else panic("half a page fits in an empty page")
+  @forwarding.add_table(page)
+  for at, object in objects {
+    if at == fitting {
+      @survivor_pages += 1
+      @survivors = @pages.open()
+    }
+
+    to = @survivors.carve(object.size) else panic("there's room for each one")
+    @forwarding.destinations[object.address] = to
+  }
+
+  true
+}
+
+data Extent { address: Int, size: Int }
+
+fn Heap.live_objects_on(self, page: Int) -> List<Extent> {
+  var objects = List<Extent>(), address = @pages.start_of(page)
+  while address < @pages.start_of(page + 1) {
+    if bitmap.has(@marks, address) {
+      objects.push(Extent { address, size: header.object_size(@words[address]) })
+      address += header.object_size(@words[address])
+    } else {
+      address += 1
+    }
+  }
+
+  objects
 }
 
 fn Heap.pause_to_start_relocating(edit self) -> Int {
@@ -384,34 +471,20 @@ fn Heap.free_page(edit self, page: Int) {
   @totals.pages_freed += 1
 }
 
-data Block { live: u64, destination: Int }
-
-type Forwarding {
-  page_shift: BitIndex,
-  blocks: List<Block>,
-  has_table: List<Bool>,
-  held: List<Int>,
-}
+// It has an entry for each word of the heap, which is only used if an object started there.
+type Forwarding { page_words: Int, destinations: List<Int>, has_table: List<Bool>, held: List<Int> }
 
 fn Forwarding.new(page_count: Size, page_words: PageWords) -> Forwarding {
-  block_count = page_count * page_words / bitmap.block_size
   Forwarding {
-    page_shift: page_words.trailing_zeros(),
-    blocks: List.filled(block_count, Block { live: 0, destination: 0 }),
+    page_words,
+    destinations: List.filled(page_count * page_words, -1),
     has_table: List.filled(page_count, false),
     held: [],
   }
 }
 
-fn Forwarding.add_table(edit self, page: Size, marks: [u64], destination: Int) {
+fn Forwarding.add_table(edit self, page: Size) {
   require not @has_table[page]
-
-  first = (page << @page_shift) / bitmap.block_size
-  var next = destination
-  for index, live in marks {
-    @blocks[first + index] = Block { live, destination: next }
-    next += live.count_ones()
-  }
 
   @has_table[page] = true
   @held.push(page)
@@ -424,11 +497,5 @@ fn Forwarding.release_table(edit self) -> Bool {
 }
 
 fn Forwarding.new_address(self, address: Size) -> Int? {
-  if not @has_table[address >> @page_shift] { return none }
-  block = @blocks[address / bitmap.block_size]
-  block.destination + live_words_before(block.live, address % bitmap.block_size)
-}
-
-fn live_words_before(live: u64, bit: BitIndex) -> Int {
-  (live & ~(u64.max_value() <<% bit)).count_ones()
+  if @has_table[address / @page_words] { @destinations[address] } else { none }
 }
