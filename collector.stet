@@ -9,6 +9,11 @@ part of healheap
 // How many of a wide object's references are traced together.
 const batch_size = 128
 
+// Paced steps try to fit a cycle into one part in this many of the spare room. It has to win back
+// at least that much, and one that empties fuller pages wins less.
+const usual_pace_share = 8
+const short_pace_share = 16
+
 // Starts a cycle, unless one is under way. This is a pause, which visits each root.
 pub fn Heap.start_cycle(edit self) {
   claim @is_tidied_from(old self)
@@ -26,8 +31,29 @@ pub inline fn Heap.step(edit self, budget: Size) -> Int {
   claim if (old self).is_sound() { result <= budget + @largest_overrun() }
 
   @turn += 1
-  if @phase is :idle and not @is_cycle_due { 0 } else { @work_for(budget) }
+  if @is_at_rest() { 0 } else { @work_for(budget) }
 }
+
+// Does as much of the collector's work as it takes to keep ahead of allocation, up to `limit`
+// words, and returns how many it did. It goes over by no more than `step` does.
+pub inline fn Heap.paced_step(edit self, limit: Size) -> Int {
+  claim @is_tidied_from(old self)
+  claim if (old self).is_sound() { 0 <= result <= limit + @largest_overrun() }
+  claim if (old self).is_sound() {
+    (result == 0) == (limit == 0 or (old @phase is :idle and not old @is_cycle_due))
+  }
+
+  @turn += 1
+  if @is_at_rest() { return 0 }
+  share = if @is_room_short() { short_pace_share } else { usual_pace_share }
+  budget = @pacer.next_budget(@spare_pages() * @pages.words_each, share)
+  work = @work_for(min(budget, limit))
+
+  // The next allocation could be refused. It may be this very step that took the last spare page.
+  if @spare_pages() == 0 and work < limit { work + @work_for(limit - work) } else { work }
+}
+
+fn Heap.is_at_rest(self) -> Bool { @phase is :idle and not @is_cycle_due }
 
 spec fn Heap.largest_overrun(self) -> Int { max(2 * @pages.words_each, @roots.words.size) }
 
@@ -42,13 +68,16 @@ fn Heap.work_for(edit self, budget: Size) -> Int {
     // Each piece of work leaves the heap sound, which is why a step can stop after any of them.
     invariant if (old self).is_sound() { @is_sound() }
 
-    work += match @phase {
+    piece = match @phase {
       :idle => if @is_cycle_due { @pause_to_start_marking() } else { break }
       :marking => @scan_next_object()
       :releasing => @release_next_table()
       :selecting => @select_next_page()
       :relocating => @evacuate_next_object()
     }
+
+    @pacer.count_work(piece)
+    work += piece
   }
 
   work
@@ -343,6 +372,7 @@ fn Heap.end_cycle(edit self) {
   @phase = :idle
   @totals.cycles += 1
   @live_words = @scanned_words
+  @pacer.end_cycle()
   @due_at_free_pages = @pages.free_count() / 2
   if @pages.free_count() >= @pages_wanted { @has_fuller_pages_waiting = false }
   if @has_pages_waiting() {

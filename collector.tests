@@ -82,7 +82,8 @@ fn Trial.act(edit self) {
     13..=14 => @heap.start_cycle()
     else => {
       budget = @rng.below(30)
-      expect @heap.step(budget) <= budget + 2 * @heap.pages.words_each
+      work = if @rng.below(3) == 0 { @heap.paced_step(budget) } else { @heap.step(budget) }
+      expect work <= budget + 2 * @heap.pages.words_each
     }
   }
 }
@@ -129,6 +130,7 @@ fn Heap.duplicate(self) -> Heap {
     phase: @phase,
     due_at_free_pages: @due_at_free_pages,
     is_cycle_due: @is_cycle_due,
+    pacer: @pacer,
     is_short_of_room: @is_short_of_room,
     has_fuller_pages_waiting: @has_fuller_pages_waiting,
     pages_wanted: @pages_wanted,

@@ -15,6 +15,7 @@ import ./parts/bitmap { count_between, is_set }
 import ./parts/forwarding { Forwarding, Jump }
 import ./parts/header
 import ./parts/memory
+import ./parts/pacer { Pacer }
 import ./parts/pages { Pages, Region, page_of, page_start }
 import ./parts/roots { Roots }
 import ./parts/scout { Scout, Terrain }
@@ -104,6 +105,7 @@ pub unique type Heap {
   // The next cycle is due once half of the pages that the last one left free have been taken.
   due_at_free_pages: Int,
   is_cycle_due: Bool = false,
+  pacer: Pacer = Pacer(),
   // Whether the latest selection passed over a sparse page, for lack of room for its objects.
   is_short_of_room: Bool = false,
   // Whether it passed over a fuller page for that reason.
@@ -209,6 +211,7 @@ pub fn Heap.allocate(edit self, references: Size, values: Size) -> Ref fails All
   size = 1 + references + values
   if size > @pages.words_each { fail :larger_than_a_page }
   address = @carve_new(size) else @find_room(size)
+  if not @is_at_rest() { @pacer.count_allocation(size) }
   spec before = @state()
   @words[address] = header.pack(references, size)
   @words[address + 1..address + size].fill(0)
@@ -228,7 +231,7 @@ fn Heap.find_room(edit self, size: Size) -> Int fails AllocationError {
   claim if (old self).is_sound() { @follows(old self) }
   claim if (old self).is_sound() and succeeds { @state().is_spare(result, size) }
 
-  if @pages.free_count() <= @pages_kept_back() {
+  if @spare_pages() == 0 {
     // If selection lost the rest of its last page, it might win back no more than it took.
     is_kept_back = @is_recovering and (@phase is :selecting or @has_fuller_pages_waiting)
     if not is_kept_back and @carve_beside_survivors(size) is some(address) { return address }
@@ -245,6 +248,9 @@ fn Heap.find_room(edit self, size: Size) -> Int fails AllocationError {
   if @phase is :idle and @pages.free_count() <= @due_at_free_pages { @is_cycle_due = true }
   @carve_new(size) else panic("an object fits in an empty page")
 }
+
+// The free pages that dispatchers may take.
+fn Heap.spare_pages(self) -> Size { max(@pages.free_count() - @pages_kept_back(), 0) }
 
 fn Heap.pages_kept_back(self) -> Int {
   if @is_recovering { max(@pages.count / recovery_share, reserved_pages) } else { reserved_pages }

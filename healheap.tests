@@ -88,11 +88,12 @@ test "a removed root isn't mistaken for the one that takes its slot" {
 }
 
 test "a Ref that's kept across a call of the collector is refused" {
-  call = each("step", "start_cycle", "collect")
+  call = each("step", "paced_step", "start_cycle", "collect")
   is_target = each(false, true)
   expect panics((edit heap, object) => {
     match call {
       "step" => _ = heap.step(0)
+      "paced_step" => _ = heap.paced_step(0)
       "start_cycle" => heap.start_cycle()
       else => heap.collect()
     }

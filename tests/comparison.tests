@@ -76,6 +76,11 @@ fn Twins.step(edit self, budget: Int) {
   expect @tuned.report() == @plain.report()
 }
 
+fn Twins.paced_step(edit self, limit: Int) {
+  expect @tuned.paced_step(limit) == @plain.paced_step(limit)
+  expect @tuned.report() == @plain.report()
+}
+
 fn Twins.any_field(edit self, object: Both) -> Int? {
   count = @plain.reference_count(object.plain)
   if count == 0 { none } else { @rng.below(count) }
@@ -117,6 +122,7 @@ fn Twins.act_at_random(edit self, page_words: Int) {
       @tuned.collect()
       @plain.collect()
     }
+    136..=155 => @paced_step(@rng.below(1 << @rng.below(9)))
     else => @step(@rng.below(1 << @rng.below(9)))
   }
 

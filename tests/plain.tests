@@ -38,6 +38,10 @@ pub unique type Heap {
   phase: Phase = :idle,
   due_at_free_pages: Int,
   is_cycle_due: Bool = false,
+  unpaced_words: Int = 0,
+  work_wanted: Int = 0,
+  cycle_work: Int = 0,
+  last_cycle_work: Int = 0,
   is_short_of_room: Bool = false,
   has_fuller_pages_waiting: Bool = false,
   pages_wanted: Int = 0,
@@ -87,14 +91,19 @@ pub fn Heap.allocate(edit self, references: Size, values: Size) -> Ref fails All
   size = 1 + references + values
   if size > @pages.words_each { fail :larger_than_a_page }
   address = @new_objects.carve(size) else @find_room(size)
+  if @is_cycle_due or @phase is not :idle { @unpaced_words += size }
   @words[address] = header.pack(references, size)
   @words[address + 1..address + size].fill(0)
   Ref { address, turn: @turn }
 }
 
+fn Heap.pages_to_allocate(self) -> Int {
+  kept_back = if @is_recovering and @pages.count >= 8 { @pages.count / 8 } else { reserved_pages }
+  max(@pages.free_count() - kept_back, 0)
+}
+
 fn Heap.find_room(edit self, size: Size) -> Int fails AllocationError {
-  free = @pages.free_count()
-  if free <= reserved_pages or (@is_recovering and free <= @pages.count / 8) {
+  if @pages_to_allocate() == 0 {
     may_join_survivors =
       not @is_recovering or (@phase is not :selecting and not @has_fuller_pages_waiting)
     if may_join_survivors and @survivors.carve(size) is some(address) { return address }
@@ -191,15 +200,30 @@ pub fn Heap.step(edit self, budget: Size) -> Int {
   @turn += 1
   var work = 0
   while work < budget {
-    work += match @phase {
+    piece = match @phase {
       :idle => if @is_cycle_due { @pause_to_start_marking() } else { break }
       :marking => @scan_next_object()
       :releasing => @release_next_table()
       :selecting => @select_next_page()
       :relocating => @evacuate_next_object()
     }
+
+    work += piece
+    @cycle_work += piece
   }
 
+  work
+}
+
+pub fn Heap.paced_step(edit self, limit: Size) -> Int {
+  if @phase is :idle and not @is_cycle_due { return @step(0) }
+  words = max(@unpaced_words, 1)
+  room = @pages_to_allocate() * @pages.words_each + words
+  share = if @pages_wanted > 0 { 16 } else { 8 }
+  @work_wanted += words + words * (share * max(@cycle_work, @last_cycle_work) / room)
+  @unpaced_words = 0
+  var work = @step(min(limit, max(@work_wanted - @cycle_work, 1)))
+  if @pages_to_allocate() == 0 { work += @step(max(limit - work, 0)) }
   work
 }
 
@@ -319,6 +343,9 @@ fn Heap.end_cycle(edit self) {
   @phase = :idle
   @totals.cycles += 1
   @live_words = @marked_words
+  @last_cycle_work = replace(edit @cycle_work, 0)
+  @unpaced_words = 0
+  @work_wanted = 0
   @due_at_free_pages = free / 2
   @has_fuller_pages_waiting = @has_fuller_pages_waiting and free < @pages_wanted
   is_still_full = @has_fuller_pages_waiting and (free < 2 or free < @pages.count / 8)

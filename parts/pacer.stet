@@ -1,0 +1,35 @@
+// Works out how much a paced step should do.
+//
+// A cycle should cost about as much as the last one did. The pacer spreads that work over a share
+// of the room that's left, and charges each word that's allocated for its part. So the pace rises
+// as the room shrinks, whatever the heap holds.
+
+pub type Pacer {
+  // The words that have been allocated and not charged for yet.
+  new_words: Int = 0,
+  // What this cycle's allocation has called for, and what steps of either kind have done.
+  work_wanted: Int = 0,
+  work_done: Int = 0,
+  last_cycle_work: Int = 0,
+}
+
+pub fn Pacer.new() -> Pacer { Pacer {} }
+
+pub fn Pacer.count_allocation(edit self, words: Int) { @new_words += words }
+
+pub fn Pacer.count_work(edit self, work: Int) { @work_done += work }
+
+pub fn Pacer.end_cycle(edit self) { self = Pacer { last_cycle_work: @work_done } }
+
+// Returns the work that's needed now, for a cycle to take one part in `share` of the spare room.
+pub fn Pacer.next_budget(edit self, spare_words: Size, share: Int) -> Size {
+  claim result > 0
+
+  // A step counts as a word, so that a cycle still gets on in a quiet spell.
+  words = max(replace(edit @new_words, 0), 1)
+
+  // A cycle that has outrun the last one may have as far to go again.
+  expected_work = max(@last_cycle_work, @work_done)
+  @work_wanted += words * (1 + share * expected_work / (spare_words + words))
+  max(@work_wanted - @work_done, 1)
+}

@@ -1,0 +1,96 @@
+import healheap { Heap }
+import ./helpers { at_root, fill_with_records, have_their_numbers, make_records, record }
+
+test "paced steps get a heap that's three quarters live back to taking every record" {
+  var heap = Heap(100, page_words: 64)
+  kept = fill_with_records(edit heap, keep: 3, of: 4)
+  desks = [kept[0].root, heap.add_root(at_root(edit heap, kept[0].root))]
+  for round in 0..20_000 {
+    _ = record(edit heap) catch :out_of_memory { expect round < 15_000 }
+    for desk in desks {
+      object = at_root(edit heap, desk)
+      heap.set_value(object, 1, heap.value(object, 1) + 1)
+    }
+
+    _ = heap.paced_step(1000)
+  }
+
+  first = at_root(edit heap, desks[0])
+  expect first == at_root(edit heap, desks[1]) and heap.value(first, 1) == 40_000
+  expect kept.size == 1188 and have_their_numbers(edit heap, kept)
+}
+
+test "paced steps come to rest in a heap that's all live" {
+  var heap = Heap(100, page_words: 64)
+  _ = fill_with_records(edit heap, keep: 1, of: 1)
+  heap.collect()
+  expect heap.report().live_words == 6336
+  expect record(edit heap) fails :out_of_memory
+  expect heap.report().refusals == 2
+
+  for _ in 0..5 { _ = heap.paced_step(1000) }
+  for _ in 0..100 { expect heap.paced_step(1000) == 0 }
+}
+
+test "paced steps do nothing until a cycle starts, and then finish it with no allocation" {
+  var heap = Heap(100, page_words: 64)
+  _ = make_records(edit heap, 16, keep: 1, of: 1)
+  expect heap.paced_step(1000) == 0
+
+  heap.start_cycle()
+  expect heap.paced_step(0) == 0
+  while heap.report().phase is not :idle { expect heap.paced_step(1) > 0 }
+  expect heap.report().live_words == 64 and heap.report().totals.cycles == 1
+}
+
+// Leaves this many of 400 pages in use, and a cycle under way.
+fn collecting_heap(live_pages: Int) -> Heap {
+  var heap = Heap(400, page_words: 64)
+  _ = make_records(edit heap, 16 * live_pages, keep: 1, of: 1)
+  heap.collect()
+  heap.start_cycle()
+  heap
+}
+
+fn work_for_records(edit heap: Heap, count: Int) -> Int {
+  var work = 0
+  for _ in 0..count {
+    _ = record(edit heap)
+    work += heap.paced_step(1000)
+  }
+
+  work
+}
+
+test "paced steps do little when there's room to spare, and more as it runs out" {
+  means = [40, 200, 340, 390, 398].map(live_pages => {
+    var heap = collecting_heap(live_pages)
+    work_for_records(edit heap, 5) / 5
+  })
+
+  for at in 1..means.size { expect means[at - 1] < means[at] }
+  expect means[0] <= 10 and means[4] >= 1000
+}
+
+test "a paced step doesn't repeat the work that a step with a budget has done for it" {
+  var heap = collecting_heap(live_pages: 200)
+  for _ in 0..100 {
+    _ = record(edit heap)
+    _ = heap.step(20)
+  }
+
+  expect heap.report().phase == :marking and heap.paced_step(1000) == 1
+}
+
+test "paced steps make up for an allocation that called for more than their limit" {
+  var heap = collecting_heap(live_pages: 200)
+  _ = heap.allocate(0, 63)
+  for _ in 0..10 { expect heap.paced_step(10) == 10 }
+}
+
+test "a paced step may have no limit to speak of" {
+  var heap = Heap(100, page_words: 64)
+  _ = fill_with_records(edit heap, keep: 3, of: 4)
+  expect heap.paced_step(1 << 56) > 0
+  expect record(edit heap) succeeds
+}
