@@ -83,7 +83,7 @@ fn Trial.act(edit self) {
     else => {
       budget = @rng.below(30)
       work = if @rng.below(3) == 0 { @heap.paced_step(budget) } else { @heap.step(budget) }
-      expect work <= budget + 2 * @heap.pages.words_each
+      expect work <= budget + max(2 * @heap.pages.words_each, @roots.size)
     }
   }
 }
@@ -159,9 +159,29 @@ fn overwrite_free_room(edit heap: Heap) {
   }
 }
 
-fn run_trial(seed: Int, page_count: Int, page_words: Int, actions: Int) -> Totals {
+// Fills the heap with small objects, of which about three in four have roots and refer to others.
+fn Trial.crowd(edit self) {
+  loop {
+    object = @heap.allocate(references: 1, values: 1) catch _ { return }
+    if @rng.below(4) == 0 { continue }
+    target = @wander()
+    @heap.store(object, 0, target?.object)
+    @heap.set_value(object, 0, @objects.size)
+    @roots.push((@heap.add_root(object), @objects.size))
+    @objects.push(PlainObject { references: [target?.index], values: [@objects.size] })
+  }
+}
+
+fn run_trial(
+  seed: Int,
+  page_count: Int,
+  page_words: Int,
+  actions: Int,
+  is_crowded: Bool = false,
+) -> Totals {
   var trial = Trial { heap: Heap(page_count, page_words), rng: random.new(seed) }
   for _ in 0..6 { trial.roots.push((trial.heap.add_root(none), none)) }
+  if is_crowded { trial.crowd() }
   for _ in 0..actions {
     trial.act()
     _ = trial.audit()
@@ -187,6 +207,13 @@ type FewPages = Int where 2 <= it <= 16
 test "the heap agrees with the model after every action" (seed: Int, pages: FewPages, wide: Bool) {
   set_time_limit(120s)
   _ = run_trial(seed, pages, if wide { 256 } else { 64 }, actions: 300)
+}
+
+type FewerPages = Int where 3 <= it <= 8
+
+test "so does a heap whose pages are over half live" (seed: Int, pages: FewerPages) {
+  set_time_limit(120s)
+  _ = run_trial(seed, pages, page_words: 64, actions: 300, is_crowded: true)
 }
 
 test "a long trial meets every kind of move and repair many times" {

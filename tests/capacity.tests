@@ -1,7 +1,8 @@
 // The garbage in pages that are over half live comes back, so a heap can be filled to its capacity.
 
 import healheap { Heap }
-import ./helpers { fill_with_records, have_their_numbers, make_records, record }
+import random
+import ./helpers { Kept, at_root, fill_with_records, have_their_numbers, make_records, record }
 
 test "a full collection wins back the garbage in pages that are nine sixteenths live" {
   var heap = Heap(100, page_words: 64)
@@ -32,4 +33,203 @@ test "a heap that has always had half of its pages free moves no fuller page" {
   report = heap.report()
   expect report.totals.moved_by_steps == 0 and report.totals.moved_by_loads == 0
   expect report.free_pages == 80 and report.live_words == 960
+}
+
+fn moves(heap: Heap) -> Int {
+  heap.report().totals.moved_by_steps + heap.report().totals.moved_by_loads
+}
+
+test "nor does a heap of any size in which exactly half are free, even after a refusal" {
+  page_count = each(2..=33)
+  var heap = Heap(page_count, page_words: 64)
+  kept = make_records(edit heap, 16 * (page_count / 2), keep: 1, of: 1)
+  for at in 0..kept.size by 4 { heap.remove_root(kept[at].root) }
+  if page_count == 2 { expect record(edit heap) fails :out_of_memory }
+  for _ in 0..2 { heap.collect() }
+  expect moves(heap) == 0
+}
+
+test "room is short once an eighth of the pages are left to allocate, and until a quarter are" {
+  var heap = Heap(80, page_words: 64)
+  _ = make_records(edit heap, 16 * 68, keep: 5, of: 8)
+  heap.collect()
+  expect moves(heap) == 0 and heap.report().free_pages == 1 + 11
+
+  _ = make_records(edit heap, 16, keep: 5, of: 8)
+  heap.collect()
+  expect 1 + 20 <= heap.report().free_pages < 1 + 24
+}
+
+test "a page is emptied if it's seven eighths live, but not if it's more" {
+  (keep, free_pages) = each((14, 3), (15, 1))
+  var heap = Heap(17, page_words: 64)
+  _ = heap.allocate(0, 3)
+  kept = make_records(edit heap, 16 * 16 - 1, keep, of: 16)
+  expect record(edit heap) fails :out_of_memory
+  heap.collect()
+  expect heap.report().free_pages == free_pages and have_their_numbers(edit heap, kept)
+}
+
+test "the sparsest pages get the room first, wherever they are" {
+  var heap = Heap(36, page_words: 64)
+  for keep in [14, 12, 10, 8] { _ = make_records(edit heap, 16 * 8, keep, of: 16) }
+  heap.start_cycle()
+  while heap.report().totals.cycles == 0 { _ = heap.step(1) }
+
+  // The cycle may take two free pages, which hold the records of four of the last eight.
+  expect heap.report().tables_held == 4 and moves(heap) == 4 * 8
+}
+
+type PageCount = Int where 3 <= it <= 60
+type Doublings = Int where 0 <= it <= 2
+type Percent = Int where 0 <= it <= 100
+type Budget = Int where 1 <= it <= 300
+
+// The heap is filled in as many equal parts as there are shares, each of which is about that live.
+data Plan { seed: Int, page_count: PageCount, wider: Doublings, shares: List<Percent> }
+  where 1 <= shares.size <= 4
+
+type Center { heap: Heap, plan: Plan, kept: List<Kept> = [], live_words: Int = 0, rng: random.Rng }
+
+fn Center.page_words(self) -> Int { 64 << @plan.wider }
+
+fn Center.capacity(self) -> Int { (@plan.page_count - 2) * @page_words() * 4 / 5 }
+
+// Opens every page that it may, with no refusal. An object takes up to one part in `parts` of one.
+fn Center.new(plan: Plan, parts: Int) -> Center {
+  page_words = 64 << plan.wider
+  var center = Center { heap: Heap(plan.page_count, page_words), plan, rng: random.new(plan.seed) }
+  while center.heap.report().free_pages > 1 {
+    pages_used = plan.page_count - center.heap.report().free_pages
+    share = plan.shares[pages_used * plan.shares.size / plan.page_count]
+    size = center.rng.between(2, page_words / parts)
+    object = center.heap.allocate(0, size - 1)
+    if center.rng.below(100) >= share { continue }
+    center.heap.set_value(object, 0, center.kept.size)
+    center.kept.push(Kept { root: center.heap.add_root(object), number: center.kept.size })
+    center.live_words += size
+  }
+
+  center
+}
+
+fn Center.drop_down_to(edit self, live_words: Int) {
+  while @live_words > live_words {
+    root = @kept.swap_remove(@rng.below(@kept.size)).root
+    @live_words -= 1 + @heap.value_count(at_root(edit @heap, root))
+    @heap.remove_root(root)
+  }
+}
+
+fn Center.run_out(edit self) {
+  loop {
+    _ = @heap.allocate(0, @rng.below(@page_words())) catch _ { return }
+  }
+}
+
+// The collector may be anywhere in its work, and may have marked some of what's then dropped.
+fn center_within_capacity(plan: Plan, has_run_out: Bool) -> Center {
+  var center = Center(plan, parts: 16)
+  if center.rng.below(2) == 0 { center.drop_down_to(center.capacity()) }
+  if has_run_out { center.run_out() }
+  _ = center.heap.step(center.rng.below(1 << center.rng.below(14)))
+  center.drop_down_to(center.capacity())
+  center
+}
+
+test "within the capacity, any full collection makes room for a page" (
+  plan: Plan,
+  has_run_out: Bool,
+) {
+  set_time_limit(120s)
+  var center = center_within_capacity(plan, has_run_out)
+  for _ in 0..3 {
+    center.heap.collect()
+    expect center.heap.report().live_words == center.live_words
+    expect center.heap.allocate(0, center.page_words() - 1) succeeds
+  }
+
+  expect have_their_numbers(edit center.heap, center.kept)
+}
+
+test "one that follows a refusal makes room up to the capacity" (plan: Plan, has_run_out: Bool) {
+  set_time_limit(120s)
+  var center = center_within_capacity(plan, has_run_out)
+  center.run_out()
+  center.heap.collect()
+  var room = center.capacity() - center.live_words
+  largest = center.page_words() / 16
+  while room > 0 {
+    size = min(center.rng.between(largest - 1, largest), room)
+    expect center.heap.allocate(0, size - 1) succeeds
+    room -= size
+  }
+
+  expect have_their_numbers(edit center.heap, center.kept)
+}
+
+fn Center.step(edit self, budget: Int, is_paced: Bool) -> Int {
+  if is_paced { @heap.paced_step(budget) } else { @heap.step(budget) }
+}
+
+// The first cycles may win a sixteenth of a page each, but then the free pages grow by a share.
+fn Center.most_cycles(self) -> Int { 16 * @plan.page_count.bit_width() }
+
+test "steps get a heap at its capacity back to taking records, and keep it going" (
+  plan: Plan,
+  budget: Budget,
+  is_paced: Bool,
+) {
+  set_time_limit(120s)
+  var center = center_within_capacity(plan, has_run_out: true)
+  center.run_out()
+  desk = center.heap.add_root(none)
+  var taken = 0, cycles_when_taken = center.heap.report().totals.cycles
+  while taken < center.page_words() {
+    {
+      center.heap.store_root(desk, record(edit center.heap))
+      taken += 1
+      cycles_when_taken = center.heap.report().totals.cycles
+    } catch _ {}
+
+    expect center.heap.report().totals.cycles - cycles_when_taken <= center.most_cycles()
+    _ = center.step(budget, is_paced)
+  }
+
+  expect have_their_numbers(edit center.heap, center.kept)
+}
+
+type Parts = Int where 1 <= it <= 16
+
+test "one full collection makes room in a heap that's half live, with objects of any size" (
+  plan: Plan,
+  parts: Parts,
+  has_run_out: Bool,
+) {
+  set_time_limit(120s)
+  var center = Center(plan, parts)
+  center.drop_down_to((plan.page_count - 2) * center.page_words() / 2)
+  if has_run_out { center.run_out() }
+  center.heap.collect()
+  expect center.heap.allocate(0, center.page_words() - 1) succeeds
+  expect have_their_numbers(edit center.heap, center.kept)
+}
+
+test "however full a heap is, a full collection ends, and steps come to rest" (
+  plan: Plan,
+  parts: Parts,
+  budget: Budget,
+) {
+  set_time_limit(120s)
+  var center = Center(plan, parts)
+  center.run_out()
+  match each("collect", "step", "paced_step") {
+    "collect" => center.heap.collect()
+    kind => while center.step(budget, is_paced: kind == "paced_step") > 0 {
+      expect center.heap.report().totals.cycles <= center.most_cycles()
+    }
+  }
+
+  expect center.heap.report().totals.cycles <= center.most_cycles()
+  expect center.heap.step(budget) == 0 and have_their_numbers(edit center.heap, center.kept)
 }

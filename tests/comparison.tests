@@ -163,13 +163,22 @@ fn Twins.dispatch(edit self) {
   @store_root(desk, incident)
 }
 
-fn compare_day(seed: Int, shelves: Int, shelf_size: Int, page_words: Int) -> Totals {
+// An incident and its notes take about 110 words.
+fn compare_day(
+  seed: Int,
+  shelves: Int,
+  shelf_size: Int,
+  page_words: Int,
+  words_per_incident: Int = 330,
+  is_paced: Bool = false,
+) -> Totals {
   incidents = shelves * shelf_size
-  var twins = Twins(seed, 330 * incidents / page_words, page_words, root_count: shelves + 1)
+  page_count = words_per_incident * incidents / page_words
+  var twins = Twins(seed, page_count, page_words, root_count: shelves + 1)
   for shelf in 0..shelves { twins.store_root(shelf, twins.allocate(shelf_size, 0)) }
   for _ in 0..80 * incidents {
     twins.dispatch()
-    twins.step(48)
+    if is_paced { twins.paced_step(300) } else { twins.step(48) }
   }
 
   twins.tuned.report().totals
@@ -178,6 +187,11 @@ fn compare_day(seed: Int, shelves: Int, shelf_size: Int, page_words: Int) -> Tot
 test "small days get the plain heap's answers" (seed: Int) {
   set_time_limit(120s)
   expect compare_day(seed, shelves: 2, shelf_size: 40, page_words: 256).cycles > 2
+}
+
+test "so do small days in a crowded heap" (seed: Int, is_paced: Bool) {
+  set_time_limit(120s)
+  expect compare_day(seed, 2, 40, page_words: 256, words_per_incident: 125, is_paced).cycles > 2
 }
 
 test "a day with the benchmark's shelves and pages gets the plain heap's answers" {

@@ -20,7 +20,7 @@ test "sparse pages are packed into one, even if only the reserved page is free" 
   expect numbers(edit heap, root) == [1, 2, 3, 4]
 }
 
-test "a page is emptied if it's half live, but not if it's more" {
+test "with room to spare, a page is emptied if it's half live, but not if it's more" {
   (size, moved) = each((32, 1), (33, 0))
   var heap = Heap(3, page_words: 64)
   _ = heap.allocate(0, 0)
@@ -58,6 +58,35 @@ test "two dispatchers share one copy, wherever in the cycle each of them writes"
   step_until(edit heap, :idle)
   fill_with_garbage(edit heap)
   expect numbers(edit heap, ann) == [1, 21] and numbers(edit heap, bo) == [21]
+}
+
+// Each page has six incidents, so those of the second that's emptied go to two pages.
+test "loads move a fuller page's objects in any order, even when no page is free" {
+  var heap = Heap(7, page_words: 64), desks = List<Root>()
+  for number in 0..48 {
+    object = incident(edit heap, number)
+    if number % 4 > 0 { desks.push(heap.add_root(object)) }
+  }
+
+  expect heap.allocate(0, 0) fails :out_of_memory
+  others = desks.map(desk => heap.add_root(heap.load_root(desk)))
+  while heap.report().totals.cycles == 0 or heap.report().phase != :relocating { _ = heap.step(1) }
+  expect heap.report().free_pages == 0
+
+  for _ in 0..each(0..9) { _ = heap.step(1) }
+  for desk in desks.reversed() {
+    object = at_root(edit heap, desk)
+    heap.set_value(object, 0, heap.value(object, 0) + 100)
+  }
+
+  for at, other in others {
+    expect at_root(edit heap, other) == at_root(edit heap, desks[at])
+  }
+
+  heap.collect()
+  expect heap.report().free_pages == 2
+  fill_with_garbage(edit heap)
+  for at, other in others { expect numbers(edit heap, other) == [101 + at + at / 3] }
 }
 
 test "an emptied page is reused at once, and old and new references to it aren't confused" {
