@@ -1,9 +1,10 @@
 // Times a call center's day, or with --time-steps, the collector's steps in it.
 //
-// It may be given the number of operations, and then of open incidents. The day's time goes to
-// standard error, so that two builds' outputs can be compared.
+// With --paced, the steps are paced ones. It may be given the number of operations, then of open
+// incidents, and then of pages. The day's time goes to standard error, so that two builds' outputs
+// can be compared.
 
-import healheap { Heap, Ref, Root }
+import healheap { Heap, PageCount, Ref, Root }
 import random
 
 const page_words = 4096
@@ -11,6 +12,7 @@ const desk_count = 200
 const unit_count = 500
 const shelf_size = 1024
 const budget = 48
+const paced_limit = 1000
 
 // An incident's references. Its third is left empty.
 const unit_field = 0
@@ -23,10 +25,14 @@ const note_count_field = 0
 data BadArguments {}
 
 BadArguments is Shown {
-  fn text(self) -> Text { "the arguments are [--time-steps] [OPERATIONS [INCIDENTS]]" }
+  fn text(self) -> Text {
+    "the arguments are [--time-steps] [--paced] [OPERATIONS [INCIDENTS [PAGES]]]"
+  }
 }
 
 type IncidentCount = Int where 1000 <= it <= shelf_size * shelf_size
+
+data Day { operations: Int, incident_count: IncidentCount, page_count: PageCount, is_paced: Bool }
 
 type Center {
   heap: Heap,
@@ -34,14 +40,19 @@ type Center {
   units: Root,
   desks: List<Root>,
   incident_count: IncidentCount,
+  is_paced: Bool,
   rng: random.Rng,
   // Adds up every value that's been read.
   checksum: Int = 0,
+  steps_with_work: Int = 0,
 }
 
 // 100,000 incidents get 256 MiB, of which they fill about a third.
-fn Center.new(incident_count: IncidentCount) -> Center {
-  var heap = Heap(8192 * incident_count / 100_000, page_words)
+fn usual_page_count(incident_count: IncidentCount) -> PageCount { 8192 * incident_count / 100_000 }
+
+fn Center.new(day: Day) -> Center {
+  Day { incident_count, page_count, is_paced, .. } = day
+  var heap = Heap(page_count, page_words)
   units = heap.allocate(references: unit_count, values: 0)
   for unit in 0..unit_count {
     heap.store(units, unit, heap.allocate(references: 0, values: 4))
@@ -56,7 +67,16 @@ fn Center.new(incident_count: IncidentCount) -> Center {
   index_root = heap.add_root(index)
   units_root = heap.add_root(units)
   rng = random.new(1)
-  var center = Center { heap, index: index_root, units: units_root, desks, incident_count, rng }
+  var center = Center {
+    heap,
+    index: index_root,
+    units: units_root,
+    desks,
+    incident_count,
+    is_paced,
+    rng,
+  }
+
   for number in 0..incident_count { center.replace_incident(number) }
   for _ in 0..5 * incident_count { center.add_note(center.rng.below(incident_count)) }
   center
@@ -122,12 +142,18 @@ fn Center.operate(edit self) {
   }
 }
 
+inline fn Center.step(edit self) -> Int {
+  work = if @is_paced { @heap.paced_step(paced_limit) } else { @heap.step(budget) }
+  @steps_with_work += Int(work > 0)
+  work
+}
+
 // Returns the work that the steps did.
 fn Center.run(edit self, operations: Int) -> Int {
   var work = 0
   for _ in 0..operations {
     @operate()
-    work += @heap.step(budget)
+    work += @step()
   }
 
   work
@@ -139,7 +165,7 @@ fn Center.time_steps(edit self, operations: Int) -> List<Int> {
   for _ in 0..operations {
     @operate()
     start = Clock.monotonic()
-    if @heap.step(budget) > 0 { steps.push((Clock.monotonic() - start).micros()) }
+    if @step() > 0 { steps.push((Clock.monotonic() - start).micros()) }
   }
 
   steps
@@ -155,10 +181,10 @@ fn summary(steps: [Int]) -> Text {
 
 // The system interrupts some steps, and those are the longest of any one day. Every day has the
 // same steps, so each step's best time of three shows what the collector itself took.
-fn time_steps(operations: Int, incident_count: IncidentCount) {
+fn time_steps(day: Day) {
   days = List.filled_by(3, _ => {
-    var center = Center(incident_count)
-    center.time_steps(operations)
+    var center = Center(day)
+    center.time_steps(day.operations)
   })
 
   for steps in days { Console.print("one day: {summary(steps)}") }
@@ -166,21 +192,26 @@ fn time_steps(operations: Int, incident_count: IncidentCount) {
   Console.print("each step's best: {summary(best)}")
 }
 
-fn time_day(operations: Int, incident_count: IncidentCount) {
+fn time_day(day: Day) {
   start = Clock.monotonic()
-  var center = Center(incident_count)
+  var center = Center(day)
   opened = Clock.monotonic()
-  work = center.run(operations)
+  work = center.run(day.operations)
   Log.line("opening took {opened - start}, and the day {Clock.monotonic() - opened}")
   Console.print("checksum {center.checksum}, work {work}")
   Console.print("{center.heap.report()}")
+  if day.is_paced { Console.print("steps with work: {center.steps_with_work}") }
 }
 
 fn main() {
   arguments = Env.args()
   times_steps = arguments.size > 0 and arguments[0] == "--time-steps"
-  numbers = arguments[Int(times_steps)..].map(word => word.to_int() else fail BadArguments {})
+  rest = arguments[Int(times_steps)..]
+  is_paced = rest.size > 0 and rest[0] == "--paced"
+  numbers = rest[Int(is_paced)..].map(word => word.to_int() else fail BadArguments {})
   operations = numbers.get(0) else 10_000_000
   incidents = IncidentCount.of(numbers.get(1) else 100_000) else fail BadArguments {}
-  if times_steps { time_steps(operations, incidents) } else { time_day(operations, incidents) }
+  pages = PageCount.of(numbers.get(2) else usual_page_count(incidents)) else fail BadArguments {}
+  day = Day { operations, incident_count: incidents, page_count: pages, is_paced }
+  if times_steps { time_steps(day) } else { time_day(day) }
 }
