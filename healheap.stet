@@ -339,7 +339,7 @@ pub fn Heap.store(edit self, object: Ref, field: Size, target: Ref?) {
   if target is some(linked) and not @is_index(object) { @trails.link(@words, linked.address) }
 }
 
-pub fn Heap.value(self, object: Ref, field: Size) -> Int {
+pub inline fn Heap.value(self, object: Ref, field: Size) -> Int {
   claim if @is_sound() and @is_in_hand(object) {
     result == @model.object(@id_of(object)).values.get(field)
   }
@@ -347,7 +347,7 @@ pub fn Heap.value(self, object: Ref, field: Size) -> Int {
   @words[@value_position(object, field)]
 }
 
-pub fn Heap.set_value(edit self, object: Ref, field: Size, value: Int) {
+pub inline fn Heap.set_value(edit self, object: Ref, field: Size, value: Int) {
   // The value reads back, and no other word changes.
   claim @value(object, field) == value
   claim every at in 0..@words.size {
