@@ -1,5 +1,5 @@
-// Runs three cycles in a heap of the given number of pages, for test/work.sh to count each call's
-// instructions. It reads the clock before and after a call, and then prints the kind of call.
+// Runs cycles in a roomy or a crowded heap of the given number of pages, for test/work.sh to count
+// each call's instructions. It reads the clock before and after a call, and then prints its kind.
 //
 // Everything grows with the heap but the roots and the objects' sizes: the marking stack, the free
 // pages, the tables, the stale references and the indexes that want trails.
@@ -15,7 +15,7 @@ const shelf_size = 32
 data BadArguments {}
 
 BadArguments is Shown {
-  fn text(self) -> Text { "the argument is a number of pages" }
+  fn text(self) -> Text { "the arguments are roomy or crowded, and a number of pages" }
 }
 
 fn counted<T, E>(kind: Str, call: fn() -> T fails E) -> T fails E {
@@ -67,9 +67,27 @@ fn dispatch(edit heap: Heap, desk: Root) {
   counted("store_root", () => heap.store_root(desk, next))
 }
 
-fn main() {
-  [argument] = Env.args() else fail BadArguments {}
-  page_count = argument.to_int() else fail BadArguments {}
+// Paced steps run a cycle in a heap that's short of room, whose pages are three quarters live.
+fn empty_fuller_pages(page_count: Int) {
+  var heap = Heap(page_count, page_words)
+  root = heap.add_root(none)
+  while heap.report().free_pages > page_count / 10 {
+    _ = heap.allocate(references: 0, values: 15)
+    for _ in 0..4 {
+      incident = heap.allocate(references: 1, values: 10)
+      heap.store(incident, 0, heap.load_root(root))
+      heap.store_root(root, incident)
+    }
+  }
+
+  while heap.report().totals.cycles == 0 {
+    _ = counted("paced_step_while_{heap.report().phase}", () => heap.paced_step(1))
+  }
+
+  if heap.report().tables_held < page_count / 20 { panic("too few fuller pages were emptied") }
+}
+
+fn empty_sparse_pages(page_count: Int) {
   var heap = Heap(page_count, page_words)
   top = stock(edit heap, page_count / 4)
   desk = heap.add_root(none)
@@ -86,4 +104,12 @@ fn main() {
   }
 
   _ = counted("report", () => heap.report())
+}
+
+fn main() {
+  [shape, pages] = Env.args() else fail BadArguments {}
+  page_count = pages.to_int() else fail BadArguments {}
+  if shape == "roomy" { return empty_sparse_pages(page_count) }
+  if shape != "crowded" { fail BadArguments {} }
+  empty_fuller_pages(page_count)
 }
