@@ -59,6 +59,10 @@ spec fn Heap.largest_overrun(self) -> Int { max(2 * @pages.words_each, @roots.wo
 
 fn Heap.work_for(edit self, budget: Size) -> Int {
   claim if (old self).is_sound() { @is_sound() and result <= budget + @largest_overrun() }
+  claim if (old self).is_sound() {
+    result >= 0 and (result == 0) == (budget == 0 or (old self).is_at_rest())
+  }
+
   claim @has_roots_of(old self)
   claim if @is_recovering { old @is_recovering }
   claim @totals.repairs == old @totals.repairs and @refusals == old @refusals
@@ -67,6 +71,15 @@ fn Heap.work_for(edit self, budget: Size) -> Int {
   while work < budget {
     // Each piece of work leaves the heap sound, which is why a step can stop after any of them.
     invariant if (old self).is_sound() { @is_sound() }
+    invariant if @is_recovering { old @is_recovering }
+    invariant if (old self).is_sound() {
+      work >= 0
+        and if work == 0 {
+          @is_at_rest() == (old self).is_at_rest()
+        } else {
+          budget > 0 and not (old self).is_at_rest()
+        }
+    }
 
     piece = match @phase {
       :idle => if @is_cycle_due { @pause_to_start_marking() } else { break }
@@ -92,11 +105,11 @@ pub fn Heap.collect(edit self) {
 
   follows_refusal = @is_recovering
   @finish_cycle()
-  if follows_refusal { @want_free_pages(@pages.count) }
   loop {
     invariant identical(self, old self) or @is_tidied_from(old self)
 
     @start_cycle()
+    if follows_refusal { @want_free_pages(@pages.count) }
     @finish_cycle()
     if not @has_pages_waiting() { return }
   }
@@ -245,7 +258,7 @@ inline fn Heap.mark(edit self, address: Int) {
 // Each of the functions that `step` calls does one piece of work, and returns its size in words.
 inline fn Heap.scan_next_object(edit self) -> Int {
   spec is_valid = (old self).is_sound() and old @phase is :marking
-  claim if is_valid { @is_sound() and result <= 2 * @pages.words_each }
+  claim if is_valid { @is_sound() and 0 < result <= 2 * @pages.words_each }
 
   address = @unscanned.pop() else {
     @phase = :releasing
@@ -369,7 +382,6 @@ fn Heap.release_next_table(edit self) -> Int {
 }
 
 fn Heap.end_cycle(edit self) {
-  @phase = :idle
   @totals.cycles += 1
   @live_words = @scanned_words
   @pacer.end_cycle()
@@ -386,6 +398,8 @@ fn Heap.end_cycle(edit self) {
     @is_recovering = false
     if @largest_refused > 0 { @wait_if_on_last_page() }
   }
+
+  @phase = :idle
 }
 
 fn Heap.has_pages_waiting(self) -> Bool { @is_short_of_room or @has_fuller_pages_waiting }

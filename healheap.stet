@@ -269,6 +269,12 @@ inline fn Heap.carve_new(edit self, size: Size) -> Int? {
 fn Heap.carve_beside_survivors(edit self, size: Size) -> Int? {
   proved require size > 0
   claim if (old @state()).is_consistent() { @state().has_carved(result, size) }
+  claim (result is none) == (size > old @survivors.end - old @survivors.next)
+  claim if result is some(address) {
+    address == old @survivors.next and is_carved(@survivors, old @survivors, address, size)
+  } else {
+    @survivors == old @survivors
+  }
 
   spec before = @state()
   address = @survivors.carve(size)

@@ -48,7 +48,7 @@ fn Heap.fullest_to_empty(self) -> Int {
 
 fn Heap.select_next_page(edit self) -> Int {
   spec is_valid = (old self).is_sound() and old @phase is :selecting
-  claim if is_valid { @is_sound() and result <= @pages.words_each }
+  claim if is_valid { @is_sound() and 0 < result <= @pages.words_each }
 
   // With one page free, a cycle may win less than a page. That adds up only if the next one starts
   // by filling the same page.
@@ -77,6 +77,12 @@ fn Heap.begin_next_pass(edit self) -> Int {
 
 // Decides what to do with a page, unless it leaves that to a later pass.
 fn Heap.select_page(edit self, page: Int) -> Int {
+  spec is_valid = (old self).is_sound()
+    and old @phase is :selecting
+    and (not old @is_last_pass or page == old @next_page)
+  claim if is_valid { @is_sound() and 0 < result <= @pages.words_each }
+  claim not (@is_last_pass and @pages.is_old(page))
+
   if not @pages.predates_cycle(page) { return 1 }
 
   first = @pages.start_of(page) / bitmap.block_size
@@ -84,6 +90,7 @@ fn Heap.select_page(edit self, page: Int) -> Int {
   live_words = bitmap.count(@marks[first..end])
   is_worth_emptying = 0 < live_words <= @fullest_to_empty()
   var work = end - first
+  proof if is_valid { reading_page_marks(@state(), page, first, end) }
 
   // Other pages' objects can join those of a page that's packed already. Otherwise a quiet heap
   // would move its last few objects in every cycle, and always hold a table for them.
@@ -94,19 +101,32 @@ fn Heap.select_page(edit self, page: Int) -> Int {
     if live_words > @pass_limit {
       if not @is_last_pass { return work }
     } else if @set_aside(page, live_words, edit work) is some(route) {
+      spec before = @state()
       @forwarding.add_table(page, @marks[first..end], route.start, route.jump)
       @pages.renew(page)
       @places = proof_only(@state().places_once_chosen(page))
+      proof if is_valid {
+        choosing_a_page(before, @state(), page, @marks[first..end], route)
+      }
+
       return work
     }
   }
 
+  spec before = @state()
   bitmap.clear_blocks(edit @marks, first, end)
   @pages.renew(page)
+  spec settled = @state()
+  proof if is_valid { settling_a_page(before, settled, page) }
+  proof if is_valid and (live_words == 0 or is_packed) {
+    finding_room_after(before, settled, page, before.marks[first..end])
+  }
+
   if live_words == 0 {
     @free_page(page)
   } else if is_packed {
     @survivors = @pages.room_after(page, live_words)
+    proof if is_valid { reopening_a_page(settled, @state()) }
   }
 
   work
@@ -115,7 +135,15 @@ fn Heap.select_page(edit self, page: Int) -> Int {
 // Finds room for a page's survivors, and adds to `work` for the objects that it has to read.
 fn Heap.set_aside(edit self, page: Int, live_words: Size, edit work: Int) -> Route? {
   proved require live_words > 0
+  spec before = old @state()
+  spec is_valid = before.is_deciding(page) and live_words == before.live_on(page)
+  claim if is_valid {
+    @state().is_deciding(page) and old work <= work <= old work + live_words
+  }
 
+  claim if is_valid and result is some(route) { @state().has_room_along(route, page) }
+
+  proof if is_valid { cutting_at_the_start(before, page) }
   if @carve_beside_survivors(live_words) is some(start) { return Route { start } }
   is_sparse = live_words <= @pages.words_each / 2
   if not @may_take_page(is_sparse) {
@@ -135,7 +163,12 @@ fn Heap.set_aside(edit self, page: Int, live_words: Size, edit work: Int) -> Rou
   start = @survivors.next
   @survivor_pages += 1
   @survivors = @pages.open()
+  proof if is_valid { opening_a_page(before, @state(), @survivors) }
   rest = @carve_beside_survivors(live_words - cut.words) else panic("they fit in an empty page")
+  proof if is_valid and cut.words > 0 {
+    closing_a_page(before, @state(), before.page(rest), cut.words)
+  }
+
   Route { start, jump: Jump { from: cut.address, distance: rest - (start + cut.words) } }
 }
 
@@ -147,9 +180,18 @@ fn Heap.may_take_page(self, is_sparse: Bool) -> Bool {
 
 // Passes as many of a page's live objects as fit in `room`, which has to be too small for them all.
 fn Heap.find_cut(self, page: Int, room: Int) -> Cut {
+  spec is_valid = @state().is_deciding(page) and room < @state().live_on(page)
+  claim result.words <= max(room, 0)
+  claim if is_valid { @state().has_cut(page, result) }
+
   var cut = Cut { address: @pages.start_of(page) }
+  proof if is_valid { cutting_at_the_start(@state(), page) }
   while cut.words < room {
+    invariant cut.words <= max(room, 0)
+    invariant if is_valid { @state().has_cut(page, cut) }
+
     address = bitmap.next_set(@marks, cut.address)
+    proof if is_valid { passing_an_object(@state(), page, cut.address, address) }
     size = header.object_size(@words[address])
     if cut.words + size > room { break }
     cut = Cut { address: address + size, words: cut.words + size, objects: cut.objects + 1 }
@@ -170,8 +212,9 @@ fn Heap.pause_to_start_relocating(edit self) -> Int {
     next_offset: 0,
   })
 
-  spec is_valid =
-    (old self).is_sound() and old @phase is :selecting and old @next_page == old @pages.count
+  spec is_valid = (old self).is_sound()
+    and old @phase is :selecting
+    and old @state().next_page == old @pages.count
   claim if is_valid { @is_sound() }
 
   @phase = :relocating
@@ -187,7 +230,7 @@ fn Heap.pause_to_start_relocating(edit self) -> Int {
 fn Heap.evacuate_next_object(edit self) -> Int {
   spec before = old @state()
   spec is_valid = (old self).is_sound() and old @phase is :relocating
-  claim if is_valid { @is_sound() and result <= @pages.words_each }
+  claim if is_valid { @is_sound() and 0 < result <= @pages.words_each }
 
   page = @forwarding.held.get(@pages_emptied) else {
     @end_cycle()

@@ -20,7 +20,7 @@ pub type Distance = Int where -(1 << 56) <= it <= 1 << 56
 // The break in a page's stretch. The words from this address on go further by `distance`.
 pub data Jump { from: Int = 0, distance: Distance = 0 }
 
-pub fn Jump.distance_for(self, address: Int) -> Int {
+pub spec fn Jump.distance_for(self, address: Int) -> Int {
   if address < @from { 0 } else { @distance }
 }
 
@@ -82,7 +82,7 @@ pub spec fn Forwarding.destination_of(self, address: Int) -> Int {
   jump = @jumps.get(page_of(address, @page_words)) else return address
   block.destination
     + bitmap.count_below(block.live, address.floor_mod(bitmap.block_size))
-    + if address < jump.from { 0 } else { jump.distance }
+    + jump.distance_for(address)
 }
 
 spec fn Forwarding.block_of(self, address: Int) -> Int {
@@ -200,8 +200,9 @@ pub fn Forwarding.new_address(self, address: Size) -> Int? {
 
   if not @has_table_for(address) { return none }
   block = @blocks[@block_for(address)]
-  jump = @jumps[@page_for(address)].distance_for(address)
-  block.destination + bitmap.count_below(block.live, address % bitmap.block_size) + jump
+  jump = @jumps[@page_for(address)]
+  in_line = block.destination + bitmap.count_below(block.live, address % bitmap.block_size)
+  if address < jump.from { in_line } else { in_line + jump.distance }
 }
 
 // Prefetches what `new_address` would read. It's harmless if the word's page has no table.

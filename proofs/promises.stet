@@ -61,14 +61,15 @@ internal proof fn a_needed_table_is_held(heap: Heap, root: Root, fields: [Int], 
   prove heap.state().is_linked(id) and heap.state().is_placed(target)
 }
 
-// One dispatcher writes to an incident. The collector then does any amount of work, before and
-// after something else is allocated, and another dispatcher reads the incident.
+// One dispatcher writes to an incident. The collector then does any amount of work, in steps of
+// both kinds, before and after something else is allocated. Another dispatcher reads the incident.
 internal fn no_write_is_lost(
   edit heap: Heap,
   desks: (Root, Root),
   field: Size,
   value: Int,
   budgets: (Size, Size),
+  limit: Size,
   size: Size,
 ) -> Int? {
   proved require heap.is_sound() and heap.held_by(desks.0) == heap.held_by(desks.1)
@@ -80,6 +81,7 @@ internal fn no_write_is_lost(
   heap.set_value(mine, field, value)
   _ = heap.step(budgets.0)
   _ = heap.allocate(0, size) catch _ {}
+  _ = heap.paced_step(limit)
   _ = heap.step(budgets.1)
   yours = try heap.load_root(desks.1)
   proof a_ref_is_in_hand(heap, yours, id)
