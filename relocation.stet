@@ -187,7 +187,6 @@ fn Heap.find_cut(self, page: Int, room: Int) -> Cut {
   var cut = Cut { address: @pages.start_of(page) }
   proof if is_valid { cutting_at_the_start(@state(), page) }
   while cut.words < room {
-    invariant cut.words <= max(room, 0)
     invariant if is_valid { @state().has_cut(page, cut) }
 
     address = bitmap.next_set(@marks, cut.address)

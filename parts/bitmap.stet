@@ -104,7 +104,6 @@ pub fn next_set(blocks: [u64], start: Size) -> Size {
   var block = start / block_size
   var rest = blocks[block] & mask_between(start % block_size, block_size - 1)
   while rest == 0 {
-    invariant block >= start / block_size
     invariant every at in start..block * block_size { not is_set(blocks, at) }
     invariant every bit in 0..block_size {
       has_bit(rest, bit)

@@ -64,16 +64,6 @@ proof fn reading_page_marks(state: State, page: Int, first: Int, end: Int) {
   claim 0 <= first <= end <= state.marks.size
     and state.has_page_marks(page, state.marks[first..end])
   claim count_between(state.marks[first..end], 0, state.pages.words_each) == state.live_on(page)
-
-  prove 0 <= first <= end <= state.marks.size
-    and state.has_page_marks(page, state.marks[first..end])
-
-  bitmap.copies_count_alike(
-    state.marks[first..end],
-    state.marks,
-    state.start(page),
-    state.start(page) + state.pages.words_each,
-  )
 }
 
 proof fn settling_a_page(before: State, after: State, page: Int) {
@@ -119,7 +109,6 @@ proof fn finding_room_after(before: State, after: State, page: Int, marks: [u64]
 
   claim after.is_spare(before.start(page) + live_words, page_words - live_words)
 
-  unfold before.is_consistent()
   bitmap.run_counts(marks, 0, live_words)
   prove every id in 0..after.places.size {
     after.place(id).avoids(before.start(page) + live_words, page_words - live_words)
@@ -128,7 +117,6 @@ proof fn finding_room_after(before: State, after: State, page: Int, marks: [u64]
     prove before.is_placed(id) and before.is_tracked(id)
     if place.is_kept and before.page(place.at) == page {
       last = place.at + place.size - 1 - before.start(page)
-      prove is_set(before.marks, place.at + place.size - 1)
       forwarding.live_words_get_their_own_room(marks, last, last)
       if last >= live_words { bitmap.count_splits(marks, 0, live_words, last) }
     }
@@ -177,11 +165,7 @@ proof fn sharing_out_room(state: State, page: Int, id: Int, later: Int) {
 
   claim state.live_before(page, place.at) + place.size <= state.live_before(page, later)
 
-  unfold state.is_consistent()
-  prove state.is_placed(id) and state.is_tracked(id)
   bitmap.run_counts(state.marks, place.at, place.at + place.size)
-  bitmap.count_splits(state.marks, state.start(page), place.at, place.at + place.size)
-  bitmap.count_splits(state.marks, state.start(page), place.at + place.size, later)
 }
 
 // Whether an address on a page is between objects, so that none is torn by a jump there.
@@ -199,9 +183,6 @@ spec fn State.has_cut(self, page: Int, cut: Cut) -> Bool {
 proof fn cutting_at_the_start(state: State, page: Int) {
   require state.is_deciding(page)
   claim state.can_cut(page, state.start(page))
-
-  unfold state.is_consistent()
-  prove every id in 0..state.places.size { state.is_placed(id) }
 }
 
 // The first live word after a cut is a header, and there's another cut where its object ends.
@@ -217,20 +198,11 @@ proof fn passing_an_object(state: State, page: Int, cut: Int, address: Int) {
   claim state.live_before(page, address + size) == state.live_before(page, cut) + size
 
   start = state.start(page)
-  end = start + state.pages.words_each
-  if address >= end {
-    bitmap.gap_counts(state.marks, cut, end)
-    bitmap.count_splits(state.marks, start, cut, end)
-  }
-
   prove state.page(address) == page
   unfold state.is_consistent()
-  prove state.is_part_of_marked_object(address)
-  prove any id in 0..state.places.size { state.is_at(id, address) }
   id = state.id_at(address)
   prove state.is_at(id, address) and state.is_placed(id) and state.is_tracked(id)
   reading_a_header(state, id)
-  bitmap.gap_counts(state.marks, cut, address)
   bitmap.run_counts(state.marks, address, address + size)
   bitmap.count_splits(state.marks, start, cut, address)
   bitmap.count_splits(state.marks, start, address, address + size)
@@ -258,11 +230,6 @@ proof fn closing_a_page(before: State, after: State, page: Int, size: Int) {
   claim after.is_spare(before.survivors.next, size) and after.page(before.survivors.next) != page
 
   unfold before.is_consistent()
-  prove every id in 0..after.places.size {
-    after.place(id).avoids(before.survivors.next, size)
-  } by {
-    prove before.is_placed(id)
-  }
 }
 
 spec fn State.sent_along(self, route: Route, page: Int, address: Int) -> Int {
@@ -283,14 +250,13 @@ proof fn following_a_route(state: State, page: Int, route: Route, id: Int) {
   claim state.is_spare(to, place.size)
   claim state.page(to) == state.page(if place.at < cut { route.start } else { second })
 
-  prove state.is_placed(id) by { unfold state.is_consistent() }
+  prove state.is_placed(id)
   if place.at < cut {
     sharing_out_room(state, page, id, cut)
     prove route.start <= to and to + place.size <= route.start + first_size
     prove state.page(to) == state.page(route.start)
   } else {
     sharing_out_room(state, page, id, state.start(page) + state.pages.words_each)
-    bitmap.count_splits(state.marks, state.start(page), cut, place.at)
     prove second <= to and to + place.size <= second + state.live_on(page) - first_size
     prove state.page(to) == state.page(second)
   }

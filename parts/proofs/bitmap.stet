@@ -63,14 +63,6 @@ pub proof fn run_counts(blocks: [u64], start: Int, end: Int) {
   if start < end { run_counts(blocks, start, end - 1) }
 }
 
-pub proof fn gap_counts(blocks: [u64], start: Int, end: Int) {
-  require every at in start..end { not is_set(blocks, at) }
-  decreases max(end - start, 0)
-  claim count_between(blocks, start, end) == 0
-
-  if start < end { gap_counts(blocks, start, end - 1) }
-}
-
 pub proof fn copies_count_alike(part: [u64], whole: [u64], start: Int, end: Int) {
   require every at in start..end { is_set(whole, at) == is_set(part, at - start) }
   decreases max(end - start, 0)
