@@ -49,9 +49,6 @@
   can fail that would have fit before the cycle.
 - An object that's made during a cycle, or dropped after it was marked, is freed by the next one.
 - A quiet heap keeps its last forwarding tables until another cycle is started.
-- A paced step goes over its limit by no more than a step goes over its budget. It returns 0 just
-  when no cycle is under way or due, or its limit is 0. Work by either kind counts toward its pace.
-- `live_words` is the size of what the latest finished cycle's marking reached, with headers.
-- `refusals` counts the allocations that failed for lack of room, and not those larger than a page.
+- Work by either kind of step counts toward the pace, so a paced step doesn't repeat it.
 - `repairs` counts every load that rewrote its field or root, even if only the color changed.
   `forwarded_by_loads` counts those that changed the address too.

@@ -1,7 +1,7 @@
 # healheap
 A relocating garbage collector for a simulated heap, for programs that can't freeze while their
-records are tidied. You call `step` between your operations, and it empties sparse pages a little at
-a time. Three bits of each reference say whether it might be stale. A load tests them once, and if
+records are tidied. You call `step` between your operations, and it empties pages a little at a
+time. Three bits of each reference say whether it might be stale. A load tests them once, and if
 they're out of date, it finds or moves the object and repairs the field.
 
 Add it with `stet add DIR local/healheap`, where DIR is this folder.
@@ -44,27 +44,58 @@ demo/main.stet has three dispatchers, and prints each phase of the collector. Bu
 | `reference_count`, `value_count` | Say how many fields an object has. |
 | `add_root`, `load_root`, `store_root`, `remove_root` | Hold a reference outside the heap, for as long as you like. |
 | `step(budget)` | Does about `budget` words of work, and returns how many. It starts a cycle when one is due. |
+| `paced_step(limit)` | Does what's needed to keep ahead of allocation, up to about `limit` words, and returns how many. That's 0 only if no cycle is under way or due, or the limit is 0. |
 | `start_cycle()` | Starts a cycle early, as you might in a quiet spell. |
-| `collect()` | Runs a whole cycle at once, or in a nearly full heap as many as it takes to empty the sparse pages. This one does take longer in a larger heap. |
-| `report()` | Gives the phase, the free pages, the forwarding tables still held, and totals of repairs and moves. |
+| `collect()` | Runs a whole cycle at once, or in a nearly full heap as many as it takes to make room. This one does take longer in a larger heap. |
+| `report()` | Gives the phase, the free pages, the forwarding tables still held, the live words, the refusals, and totals of repairs and moves. It takes the same time in any heap. |
 
-- **A `Ref` lasts until the next `step`, `start_cycle` or `collect`.** Keep a `Root` between
-  operations. Use both only with the heap that they came from. Nothing checks that, and another heap
-  may take them for its own, and read or write the wrong object.
+- **A `Ref` lasts until the next step of either kind, `start_cycle` or `collect`.** Keep a `Root`
+  between operations. Use both only with the heap that they came from. Nothing checks that, and
+  another heap may take them for its own, and read or write the wrong object.
 - **Allocation never waits for the collector.** A budget of 8 for each word that you allocate kept up
-  with a heap that's a third live. After `:out_of_memory`, keep stepping or call `collect`. One
-  `collect` makes room for any object if what's live fits in half of `page_count - 2` pages.
+  with a heap that's a third live. After `:out_of_memory`, keep stepping or call `collect`.
+- **A paced step saves you guessing a budget.** It does little when there's room to spare, more as
+  room runs out, and all of its limit when there's no page left to allocate. What a limit cuts short
+  is made up by the next steps. Both kinds can be mixed on one heap.
+- **Watch `live_words` and `refusals`.** The first is the size, with headers, of what the latest
+  finished cycle's marking reached. It's 0 until a cycle has finished, and leaves out what was made
+  during that cycle, so it's exact after a `collect`. The second counts each `:out_of_memory`.
 - **A heap that has run out takes several cycles to recover,** since the collector needs free pages
   to move objects to. Until then it keeps back up to an eighth of the pages, so an allocation can be
   refused while the report shows some free. Loads and writes go on as usual.
 - **Threads share a heap behind a lock,** one operation at a time, as in tests/dispatchers.tests.
+
+## Sizing a heap
+A heap's **capacity** is four fifths of the words in all but two pages, or
+`(page_count - 2) * page_words * 4 / 5`. An object is **small** if it takes at most a sixteenth of a
+page. If every live object is small, and what's live is within the capacity:
+- Any `collect` leaves room for one object of any size up to a page.
+- A `collect` straight after a refusal leaves room for new small objects, until they and what's live
+  reach the capacity.
+- Steps alone get a heap that has run out back to taking records, while dispatchers keep asking.
+
+With objects of any size, one `collect` makes room for any object if what's live fits in half of
+`page_count - 2` pages. A heap that's too full may refuse, but `collect` always ends, and steps come
+to rest once allocation stops.
+
+**Room is short** once a cycle, as it starts to select pages, finds at most an eighth of them left
+to allocate. Pages that are up to seven eighths live are then emptied too, the sparsest first, in
+cycle after cycle. That goes on until a quarter of the pages can be allocated, or none is worth
+emptying. A `collect` that follows a refusal doesn't stop at a quarter. A heap that has always had
+half of its pages free never moves a page that's over half live.
+
+A fuller heap costs more work, as the days below show. It's best not to let it run out. From one free
+page, a `collect` of 256 MiB that's three quarters live took 30 cycles, and 2 s with records of 16
+words. And near its capacity, a heap of under about 30 pages can still refuse a few records in a
+hundred between paced steps, since each cycle closes the page that was being filled.
 
 ## How a cycle goes
 1. **Marking.** A pause changes the good color and marks from the roots. Steps and loads mark the
    rest, and repair the stale references that the last cycle left.
 2. **Releasing.** Nothing reachable is stale now, so the last cycle's forwarding tables go.
 3. **Selecting.** Empty pages are freed. One that's at most half live gets a forwarding table, and
-   room is set aside for its objects, so that a load can always move one.
+   room is set aside for its objects, so that a load can always move one. When room is short, further
+   passes take fuller pages, and a page's objects may fill one page and go on in another.
 4. **Relocating.** A second pause only changes the color. Each object is moved by a step or by the
    first load that meets it. An emptied page can be reused at once, while its table stays.
 
@@ -80,6 +111,16 @@ the demo. On a shared Xeon core, where a cache miss takes about 190 ns:
 
 `--time-steps` gives the steps' times, as each one's best of three days. On any one day the system
 also interrupts a few steps, for 100 to 600 us. The longest steps scan an object of 1,024 references.
+
+With `--paced`, each step is a paced one with a limit of 1,000. Neither of these days refuses
+anything, and the second is run by `--paced 3000000 60000 2048`:
+
+| Incidents | Heap | Live | Work for each operation | Mean step with work |
+|-:|-:|-:|-:|-:|
+| 100,000 | 256 MiB | 32% | 3 words | 18 words |
+| 60,000 | 64 MiB | 79% | 87 words | 181 words |
+
+The second also kept up with a budget of 100, but not with one of 48.
 
 Most of the time is spent waiting for memory, so the heap prefetches. That never changes an answer.
 - **Trails.** An object with 32 or more references counts as an index. The heap remembers up to 15
@@ -109,13 +150,15 @@ each object that's waiting to be scanned.
 
 **The longest step grows with `page_words` and with the roots,** whatever its budget. An object is
 scanned or moved whole, and one of 4 million references took 35 ms. A million roots made a pause of
-6 ms. So keep pages small, and keep incidents in an index, and not each under its own root.
+6 ms. When room is short, a step may also read the header of each live object on one page. So keep
+pages small, and keep incidents in an index, and not each under its own root.
 
 ## What's proved
 The heap is proved to behave like a model in which objects never move and are never freed, for any
-size of heap and any order of operations and steps. model.stet has the model and says when a heap is
-*sound*. A new heap is, and each call keeps it so. proofs/promises.stet states the spec's rules from
-a dispatcher's side, and the rest of proofs/ has the lemmas. None of that is in the built code.
+size of heap, however full its pages, and any order of operations and steps of either kind.
+model.stet has the model and says when a heap is *sound*. A new heap is, and each call keeps it so.
+proofs/promises.stet states the spec's rules from a dispatcher's side, and the rest of proofs/ has
+the lemmas. None of that is in the built code.
 
 - **One copy.** `load` and `load_root` return the object that was last stored there. Two Refs that
   haven't expired are equal exactly when they're for the same object.
@@ -130,13 +173,14 @@ a dispatcher's side, and the rest of proofs/ has the lemmas. None of that is in 
   changes nothing but the trails. `repairs` counts just the loads that failed the test.
 - **A pause changes no object and no forwarding table.** The first changes no marks but those of the
   roots' objects. The second changes only the phase, the colors and where relocation starts.
-- **A step goes over its budget** by at most two pages' worth or the number of roots, in work as it
-  counts it.
+- **A step goes over its budget, or a paced one over its limit,** by at most two pages' worth or the
+  number of roots, in work as it counts it.
+- **A paced step returns 0** just when its limit is 0, or no cycle is under way or due.
 - **The trails and the scout never panic,** and all of the above holds whatever is in them. They can
   only read the heap, and their methods return nothing for it to act on.
 - **An allocation is only refused** if it's larger than a page, or if no page is free but those that
   are kept back. That's one page, or up to an eighth of them while the collector is still at work
-  after an earlier refusal.
+  after an earlier refusal. `refusals` counts just those that were refused for lack of room.
 
 Where the proofs stop:
 - They take it that each `Ref` and `Root` is used with the heap that it came from, which nothing checks.
@@ -148,8 +192,12 @@ Where the proofs stop:
 ## What's only tested
 - **That no pause, step or operation takes longer in a larger heap.** test/work.sh counts each
   call's instructions under valgrind, the trails' and the scout's included. No kind of call may take
-  over a quarter more in a heap that's 32 times the size. That covers one shape of heap, and not the
-  wait for memory, which the benchmarks time. Another test checks that no step asks for memory.
+  over a quarter more in a heap that's 32 times the size. That covers a roomy heap with budgets and
+  a crowded one with paced steps, and not the wait for memory, which the benchmarks time. Another
+  test checks that no step asks for memory.
+- **The promises in "Sizing a heap",** when room counts as short, and which pages are emptied.
+  tests/capacity.tests tries them on drawn heaps, up to their capacity and beyond.
+- **That paced steps keep ahead,** and do little when there's room. test/paced.sh runs the two days.
 - **That garbage comes back,** that an emptied page can be reused at once, that tables do go, and
   that cycles start when they're due and end. That includes a full heap's recovery while dispatchers
   keep allocating.
@@ -157,8 +205,9 @@ Where the proofs stop:
   reachable is compared after each. Another test races three dispatchers and a collector.
 - **That tuning changed no step's work and no report.** The untuned heap is kept in
   tests/plain.tests, and random calls and small days have to get the same values, work and reports
-  from both. test/day.sh checks the whole day against what the untuned heap printed.
-- **That the reports' other counts are right.**
+  from both. test/day.sh checks the whole day against what the untuned heap printed, and the two
+  figures that the report has gained since.
+- **That `live_words` and the reports' other counts are right.**
 
 ## What's checked at run time
 An expired `Ref`, a removed `Root`, a field past an object's end and a heap size that's out of range

@@ -7,7 +7,7 @@ stet build bench/day.stet -o tmp/paced-test
 tmp/paced-test --paced 3000000 60000 2048 > tmp/paced-test.crowded
 grep 'refusals: 0,' tmp/paced-test.crowded
 
-# The usual day reads the values that it does with a budget, in steps that average at most 100 words.
+# The usual day reads the same values as with a budget, in steps that average at most 100 words.
 tmp/paced-test --paced > tmp/paced-test.usual
 grep 'refusals: 0,' tmp/paced-test.usual
 grep "^$(head -n 1 test/day.expected | cut -d , -f 1)," tmp/paced-test.usual
