@@ -84,9 +84,9 @@ cycle after cycle. That goes on until a quarter of the pages can be allocated, o
 emptying. A `collect` that follows a refusal doesn't stop at a quarter. A heap that has always had
 half of its pages free never moves a page that's over half live.
 
-A fuller heap costs more work, as the days below show. It's best not to let it run out. From one free
-page, a `collect` of 256 MiB that's three quarters live took 30 cycles, and 2 s with records of 16
-words. And near its capacity, a heap of under about 30 pages can still refuse a few records in a
+A fuller heap costs more work, as the days below show. It's best not to let it run out. From one
+free page, a `collect` of 256 MiB that's three quarters live took 30 cycles, and 2 s with records of
+16 words. And near its capacity, a heap of under about 30 pages can still refuse a few records in a
 hundred between paced steps, since each cycle closes the page that was being filled.
 
 ## How a cycle goes
@@ -94,8 +94,8 @@ hundred between paced steps, since each cycle closes the page that was being fil
    rest, and repair the stale references that the last cycle left.
 2. **Releasing.** Nothing reachable is stale now, so the last cycle's forwarding tables go.
 3. **Selecting.** Empty pages are freed. One that's at most half live gets a forwarding table, and
-   room is set aside for its objects, so that a load can always move one. When room is short, further
-   passes take fuller pages, and a page's objects may fill one page and go on in another.
+   room is set aside for its objects, so that a load can always move one. When room is short,
+   further passes take fuller pages, and a page's objects may fill one page and go on in another.
 4. **Relocating.** A second pause only changes the color. Each object is moved by a step or by the
    first load that meets it. An emptied page can be reused at once, while its table stays.
 
