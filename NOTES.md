@@ -1,8 +1,7 @@
 # Notes
 
 ## Open questions about the spec
-- **Should live words count the objects that were made during the cycle?** The ticket asks for what
-  marking reached, and marking never visits those, so they're left out until the next cycle.
+None.
 
 ## Rules that must always hold
 1. All dispatchers see one copy of each incident, however full the pages that are emptied.
@@ -21,6 +20,9 @@
    within its capacity, or in any heap that's half live. Straight after a refusal, it makes room for
    small records up to the capacity. README.md defines these.
 9. However full the heap is, a full collection ends, and steps come to rest once allocation stops.
+10. A copy of a record starts out holding just what its original holds, in any phase of a cycle.
+11. Writing a field of a copy or of its original never changes a field of the other.
+12. A refused copy changes no record.
 
 ## Other rules
 - A forwarding table goes after the next cycle's marking, even if loads repaired its last stale
@@ -48,6 +50,11 @@
 - Starting a cycle closes the pages that were being filled. So in a nearly full heap, an allocation
   can fail that would have fit before the cycle.
 - An object that's made during a cycle, or dropped after it was marked, is freed by the next one.
+- Live words leave out the records that were made during the cycle, and that goes for copies too.
+- A copy counts as a new record of its size: for room, refusals, when a cycle is due and the pace.
+- Copying isn't loading. It moves no record and adds to none of the report's totals. A copy may
+  inherit stale references, and those count like any others when a load or marking meets them.
+- An expired Ref stops the program even if there would have been no room for its copy.
 - A quiet heap keeps its last forwarding tables until another cycle is started.
 - Work by either kind of step counts toward the pace, so a paced step doesn't repeat it.
 - `repairs` counts every load that rewrote its field or root, even if only the color changed.
