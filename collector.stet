@@ -2,7 +2,8 @@
 //
 // Dispatchers only ever hold and store references of the good color. While marking, every such
 // reference is to an object that's marked or new. While relocating, it's to an object's final copy.
-// That's why a store or a write needs no barrier.
+// That's why a store or a write needs no barrier. A copy does, since it takes references that
+// nobody has loaded.
 
 part of healheap
 
@@ -369,6 +370,21 @@ inline fn Heap.trace_fields(edit self, start: Int, end: Int) {
     @words[position] = traced
     proof if is_valid { healing_while_scanning(before, @state(), position, traced) }
   }
+}
+
+// Marking never scans a new object, so a copy has to mark its references' objects and give them the
+// good color. Otherwise it could outlive those objects, or the tables that lead to them. This isn't
+// a load's work or a step's, so neither the report nor the pacer counts it.
+fn Heap.scan_copy(edit self, address: Int, references: Size) {
+  for position in address + 1..address + 1 + references {
+    word = @words[position]
+    if not tags.needs_repair(word, @bad_mask) { continue }
+    target = @forwarded(word) else tags.address_of(word)
+    @mark(target)
+    @words[position] = tags.tagged(target, @good_color)
+  }
+
+  if references > scout.few_references { @scout.start_from_top(@unscanned) }
 }
 
 // Marking has repaired every reachable reference, so nothing needs the last cycle's tables now.

@@ -226,6 +226,19 @@ pub fn Heap.allocate(edit self, references: Size, values: Size) -> Ref fails All
   Ref { address, turn: @turn }
 }
 
+// Makes an object that holds just what the original does. The objects that it refers to aren't
+// copied, loaded or moved. It takes room as `allocate` does, and so Refs stay good.
+pub fn Heap.allocate_copy(edit self, original: Ref) -> Ref fails AllocationError {
+  references = @reference_count(original)
+  values = @value_count(original)
+  object = @allocate(references, values)
+
+  // A stale reference is as good in the copy as in the original, except while marking.
+  @words.copy_items(original.address + 1, object.address + 1, references + values)
+  if @phase is :marking { @scan_copy(object.address, references) }
+  object
+}
+
 fn Heap.find_room(edit self, size: Size) -> Int fails AllocationError {
   proved require size > 0
   claim if (old self).is_sound() { @follows(old self) }

@@ -101,3 +101,16 @@ test "a Ref that's kept across a call of the collector is refused" {
     if is_target { _ = heap.add_root(object) } else { heap.set_value(object, 0, 5) }
   })
 }
+
+test "an expired Ref can't be copied, even when there's no room for the copy" {
+  is_full = each(false, true)
+  is_expired = each(false, true)
+  expect is_expired == panics((edit heap, object) => {
+    if is_full {
+      _ = heap.allocate(0, 60) catch _ {}
+    }
+
+    if is_expired { _ = heap.step(0) }
+    _ = heap.allocate_copy(object) catch _ {}
+  })
+}
