@@ -58,6 +58,23 @@ fn Trial.allocate(edit self) -> Pair? {
   Pair { object, index: @objects.size - 1 }
 }
 
+// Copies an object, and then may empty the original's references, so that only the copy has them.
+fn Trial.allocate_copy(edit self) -> Pair? {
+  original = try @wander()
+  totals = @heap.report().totals
+  object = @heap.allocate_copy(original.object) catch :out_of_memory { return none }
+  expect object != original.object and @heap.report().totals == totals
+  @objects.push(@objects[original.index])
+  if @rng.below(3) == 0 {
+    for field, edit target in @objects[original.index].references {
+      @heap.store(original.object, field, none)
+      target = none
+    }
+  }
+
+  Pair { object, index: @objects.size - 1 }
+}
+
 fn Trial.write(edit self) {
   Pair { object, index } = @wander() else return
   if @objects[index].values.is_empty() { return }
@@ -73,13 +90,14 @@ fn Trial.replace_root(edit self) {
 }
 
 fn Trial.act(edit self) {
-  match @rng.below(20) {
+  match @rng.below(22) {
     0..=4 => if @allocate() is some(created) { @link(created) }
     5..=6 => _ = @allocate()
     7..=8 => @link(@wander())
     9 => if @rng.below(2) == 0 { @link(none) } else { @replace_root() }
     10..=12 => @write()
     13..=14 => @heap.start_cycle()
+    15..=16 => if @allocate_copy() is some(copied) { @link(copied) }
     else => {
       budget = @rng.below(30)
       work = if @rng.below(3) == 0 { @heap.paced_step(budget) } else { @heap.step(budget) }

@@ -39,6 +39,12 @@ fn Twins.allocate(edit self, references: Int, values: Int) -> Both? {
   object
 }
 
+fn Twins.allocate_copy(edit self, original: Both) -> Both? {
+  tuned: Ref? = @tuned.allocate_copy(original.tuned) catch :out_of_memory { none }
+  plain_ref: plain.Ref? = @plain.allocate_copy(original.plain) catch :out_of_memory { none }
+  both(tuned, plain_ref)
+}
+
 fn Twins.write(edit self, object: Both, field: Int) {
   value = Int.wrap(@rng.next())
   @tuned.set_value(object.tuned, field, value)
@@ -103,7 +109,7 @@ fn Twins.link(edit self, target: Both?) {
 }
 
 fn Twins.act_at_random(edit self, page_words: Int) {
-  match @rng.below(200) {
+  match @rng.below(215) {
     0..=79 => {
       fields = @rng.below(if @rng.below(8) == 0 { page_words } else { 10 })
       references = @rng.below(fields + 1)
@@ -123,6 +129,7 @@ fn Twins.act_at_random(edit self, page_words: Int) {
       @plain.collect()
     }
     136..=155 => @paced_step(@rng.below(1 << @rng.below(9)))
+    156..=170 => if @wander() is some(original) { @link(@allocate_copy(original)) }
     else => @step(@rng.below(1 << @rng.below(9)))
   }
 

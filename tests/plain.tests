@@ -97,6 +97,20 @@ pub fn Heap.allocate(edit self, references: Size, values: Size) -> Ref fails All
   Ref { address, turn: @turn }
 }
 
+pub fn Heap.allocate_copy(edit self, original: Ref) -> Ref fails AllocationError {
+  object = @allocate(@reference_count(original), @value_count(original))
+  for field in 0..@value_count(original) { @set_value(object, field, @value(original, field)) }
+  totals = @totals
+  for field in 0..@reference_count(original) {
+    var word = @words[@reference_position(original, field)]
+    if @phase is :marking and @needs_repair(word) { word = @trace(word) }
+    @words[@reference_position(object, field)] = word
+  }
+
+  @totals = totals
+  object
+}
+
 fn Heap.pages_to_allocate(self) -> Int {
   kept_back = if @is_recovering and @pages.count >= 8 { @pages.count / 8 } else { reserved_pages }
   max(@pages.free_count() - kept_back, 0)
