@@ -106,10 +106,27 @@ fn empty_sparse_pages(page_count: Int) {
   _ = counted("report", () => heap.report())
 }
 
+// Copies a shelf as each phase begins. The second cycle's marking finds its references stale.
+fn copy_shelves(page_count: Int) {
+  var heap = Heap(page_count, page_words)
+  top = stock(edit heap, page_count / 4)
+  while heap.report().totals.cycles < 2 {
+    phase = heap.report().phase
+    shelf = heap.load_root(top) else panic("the heap has shelves")
+    _ = counted("allocate_copy_while_{phase}", () => heap.allocate_copy(shelf))
+    heap.start_cycle()
+    while heap.report().phase == phase { _ = heap.step(1) }
+  }
+}
+
 fn main() {
   [shape, pages] = Env.args() else fail BadArguments {}
   page_count = pages.to_int() else fail BadArguments {}
-  if shape == "roomy" { return empty_sparse_pages(page_count) }
+  if shape == "roomy" {
+    empty_sparse_pages(page_count)
+    return copy_shelves(page_count)
+  }
+
   if shape != "crowded" { fail BadArguments {} }
   empty_fuller_pages(page_count)
 }

@@ -35,8 +35,8 @@ in_both_shapes() {
 in_both_shapes 128 > tmp/work-test.small
 in_both_shapes 4096 > tmp/work-test.large
 
-# The large heap makes more calls, so its worst may take a slightly longer path. There are 17 kinds.
+# The large heap makes more calls, so its worst may take a slightly longer path. There are 22 kinds.
 join tmp/work-test.small tmp/work-test.large | awk '
   { print $1 ": " $2 " instructions in the small heap, and " $3 " in the large one" }
   $3 > 1.25 * $2 { print "  That grows with the heap."; has_failed = 1 }
-  END { exit has_failed || NR != 17 }'
+  END { exit has_failed || NR != 22 }'
