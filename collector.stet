@@ -376,14 +376,37 @@ inline fn Heap.trace_fields(edit self, start: Int, end: Int) {
 // good color. Otherwise it could outlive those objects, or the tables that lead to them. This isn't
 // a load's work or a step's, so neither the report nor the pacer counts it.
 fn Heap.scan_copy(edit self, address: Int, references: Size) {
+  spec start = (old @state()).about_to_scan(address)
+  spec is_valid =
+    start.is_scanned_up_to(address + 1) and start.end_of_scan() == address + 1 + references
+  claim if is_valid { @state().is_consistent() and @state().keeps_hold(start) }
+  claim @scanning == -1
+
+  @scanning = proof_only(address)
   for position in address + 1..address + 1 + references {
+    invariant if is_valid {
+      @state().is_scanned_up_to(position) and @state().keeps_hold(start)
+    }
+
     word = @words[position]
+    proof if is_valid { scanning_a_field(@state(), position) }
     if not tags.needs_repair(word, @bad_mask) { continue }
+    proof if is_valid {
+      following_a_word(@state(), word, @state().scanned_target(position))
+    }
+
     target = @forwarded(word) else tags.address_of(word)
     @mark(target)
+    spec before = @state()
     @words[position] = tags.tagged(target, @good_color)
+    proof if is_valid {
+      healing_while_scanning(before, @state(), position, @words[position])
+    }
   }
 
+  spec scanned = @state()
+  @scanning = proof_only(-1)
+  proof if is_valid { ending_a_scan(scanned, @state()) }
   if references > scout.few_references { @scout.start_from_top(@unscanned) }
 }
 

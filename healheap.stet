@@ -8,7 +8,7 @@ part model
 part proofs/room
 part proofs/operations
 part proofs/loads
-part proofs/marking
+part proofs/marking, proofs/copying
 part proofs/selection, proofs/evacuation, proofs/promises
 
 import ./parts/bitmap { count_between, is_set }
@@ -149,16 +149,16 @@ pub unique type Heap {
   claim @forwarding.page_count() == @pages.count and @forwarding.words_each() == @pages.words_each
   // A heap only recovers after a refusal, and never once the collector has gone quiet.
   claim if @is_recovering { @is_cycle_due or @phase is not :idle }
-  claim every pub method except [allocate] {
+  claim every pub method except [allocate, allocate_copy] {
     if @is_recovering { old @is_recovering }
   }
   // These cover any method that's added later. Those that are left out say as much for themselves.
-  claim every pub method except [load, store, set_value, add_root, store_root] {
+  claim every pub method except [allocate_copy, load, store, set_value, add_root, store_root] {
     if (old self).is_sound() { @is_sound() }
   }
   claim every pub method except [add_root, store_root, remove_root] { @has_roots_of(old self) }
   claim every pub method except [load, load_root] { @totals.repairs == old @totals.repairs }
-  claim every pub method except [allocate] { @refusals == old @refusals }
+  claim every pub method except [allocate, allocate_copy] { @refusals == old @refusals }
 
 // Makes an empty heap of `page_count * page_words` words, of 8 bytes each.
 pub fn Heap.new(page_count: PageCount, page_words: PageWords = 4096) -> Heap {
@@ -229,12 +229,40 @@ pub fn Heap.allocate(edit self, references: Size, values: Size) -> Ref fails All
 // Makes an object that holds just what the original does. The objects that it refers to aren't
 // copied, loaded or moved. It takes room as `allocate` does, and so Refs stay good.
 pub fn Heap.allocate_copy(edit self, original: Ref) -> Ref fails AllocationError {
+  spec id = (old self).id_of(original)
+  spec is_valid = (old self).is_sound() and (old self).is_in_hand(original)
+  claim @model == if succeeds { (old @model).with_copy(id) } else { old @model }
+  claim if is_valid { @follows(old self) }
+  claim if is_valid and succeeds {
+    @holds(result, old @model.objects.size) and result != original
+  }
+
+  // It neither returns nor fails if the Ref has expired.
+  claim original.turn == old @turn
+
+  // It counts no repair and moves nothing. If it's refused, it changes no word.
+  claim @totals == old @totals
+  claim every other, place in old @places { @state().place(other) == place }
+  claim if fails { @words == old @words }
+
+  // A refusal is only ever for lack of room, and counts like any other.
+  claim if is_valid { never (fails :larger_than_a_page) }
+  claim @is_recovering == (old @is_recovering or (fails :out_of_memory))
+  claim @refusals == old @refusals + Int(fails :out_of_memory)
+
   references = @reference_count(original)
   values = @value_count(original)
+  proof if is_valid { reading_a_header(@state(), id) }
   object = @allocate(references, values)
 
   // A stale reference is as good in the copy as in the original, except while marking.
+  spec before = @state()
   @words.copy_items(original.address + 1, object.address + 1, references + values)
+  @model = proof_only((old @model).with_copy(id))
+  proof if is_valid {
+    filling_a_copy(before, @state().about_to_scan(object.address), id, old @model.objects.size)
+  }
+
   if @phase is :marking { @scan_copy(object.address, references) }
   object
 }

@@ -142,6 +142,10 @@ spec fn Model.with_blank(self, references: Int, values: Int) -> Model {
   Model { ..self, objects: @objects + [blank] }
 }
 
+spec fn Model.with_copy(self, id: Int) -> Model {
+  Model { ..self, objects: @objects + [@object(id)] }
+}
+
 spec fn Model.with_value(self, id: Int, field: Int, value: Int) -> Model {
   object = @objects.get(id) else return self
   if not (0 <= field < object.values.size) { return self }

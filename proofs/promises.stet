@@ -88,6 +88,69 @@ internal fn no_write_is_lost(
   heap.value(yours, field)
 }
 
+// A dispatcher copies an incident, and writes a value of one of the two. The other still has the
+// value that the original had.
+internal fn a_copy_has_its_own_values(
+  edit heap: Heap,
+  original: Ref,
+  writes_copy: Bool,
+  fields: (Size, Size),
+  value: Int,
+) -> Bool {
+  proved require heap.is_sound() and heap.is_in_hand(original)
+  claim result
+
+  spec id = heap.id_of(original)
+  before = heap.value(original, fields.0)
+  copied = heap.allocate_copy(original) catch _ {
+    proof a_ref_is_in_hand(heap, original, id)
+    return heap.value(original, fields.0) == before
+  }
+
+  spec copy_id = heap.model.objects.size - 1
+  proof a_ref_is_in_hand(heap, original, id)
+  proof a_ref_is_in_hand(heap, copied, copy_id)
+  (written, other) = if writes_copy { (copied, original) } else { (original, copied) }
+  heap.set_value(written, fields.1, value)
+  proof a_ref_is_in_hand(heap, other, if writes_copy { id } else { copy_id })
+  heap.value(other, fields.0) == before
+}
+
+// The same goes for references. The other's still leads to the very object that the original's did.
+internal fn a_copy_has_its_own_references(
+  edit heap: Heap,
+  original: Ref,
+  writes_copy: Bool,
+  fields: (Size, Size),
+  target: Ref?,
+) -> Ref? fails AllocationError {
+  proved require heap.is_sound() and heap.is_in_hand(original) and heap.is_in_hand(target)
+  spec id = (old heap).id_of(original)
+  claim if succeeds { heap.holds(result, (old heap.model).reference(id, fields.0)) }
+
+  spec target_id = heap.id_of(target)
+  copied = heap.allocate_copy(original)
+  spec copy_id = heap.model.objects.size - 1
+  proof a_ref_is_in_hand(heap, original, id)
+  proof a_ref_is_in_hand(heap, copied, copy_id)
+  proof a_ref_is_in_hand(heap, target, target_id)
+  (written, other) = if writes_copy { (copied, original) } else { (original, copied) }
+  heap.store(written, fields.1, target)
+  proof a_ref_is_in_hand(heap, other, if writes_copy { id } else { copy_id })
+  heap.load(other, fields.0)
+}
+
+// A copy is refused just when a blank object of its size would be, and otherwise takes that one's
+// place.
+internal fn a_copy_fits_as_a_new_object_does(edit a: Heap, edit b: Heap, original: Ref) -> Bool {
+  proved require identical(a, b)
+  claim result
+
+  copied: Ref? = a.allocate_copy(original) catch _ { none }
+  blank: Ref? = b.allocate(b.reference_count(original), b.value_count(original)) catch _ { none }
+  copied == blank
+}
+
 // Whatever the trails and the scout hold, a load returns the same Ref, even in a heap that isn't
 // sound.
 internal fn hints_change_no_load(edit a: Heap, edit b: Heap, object: Ref, field: Size) -> Bool {
