@@ -102,10 +102,7 @@ internal fn a_copy_has_its_own_values(
 
   spec id = heap.id_of(original)
   before = heap.value(original, fields.0)
-  copied = heap.allocate_copy(original) catch _ {
-    proof a_ref_is_in_hand(heap, original, id)
-    return heap.value(original, fields.0) == before
-  }
+  copied = heap.allocate_copy(original) catch _ { return heap.value(original, fields.0) == before }
 
   spec copy_id = heap.model.objects.size - 1
   proof a_ref_is_in_hand(heap, original, id)
@@ -136,7 +133,6 @@ internal fn a_copy_has_its_own_references(
   proof a_ref_is_in_hand(heap, target, target_id)
   (written, other) = if writes_copy { (copied, original) } else { (original, copied) }
   heap.store(written, fields.1, target)
-  proof a_ref_is_in_hand(heap, other, if writes_copy { id } else { copy_id })
   heap.load(other, fields.0)
 }
 
