@@ -39,6 +39,7 @@ demo/main.stet has three dispatchers, and prints each phase of the collector. Bu
 |-|-|
 | `Heap(page_count, page_words = 4096)` | Makes a heap of at least 2 pages. A word is 8 bytes, and `page_words` is a power of two from 64 to 2^30. |
 | `allocate(references, values)` | Returns a `Ref` to a blank object, which takes a word for each field and one more. Fails with `:out_of_memory` or `:larger_than_a_page`. |
+| `allocate_copy(original)` | Returns a `Ref` to a new object with the same values, and references to the very same objects. Fails with `:out_of_memory` just when `allocate` would for that size. |
 | `load`, `store` | Read and write a reference field, which may be empty. |
 | `value`, `set_value` | Read and write an Int field. |
 | `reference_count`, `value_count` | Say how many fields an object has. |
@@ -54,12 +55,17 @@ demo/main.stet has three dispatchers, and prints each phase of the collector. Bu
   another heap may take them for its own, and read or write the wrong object.
 - **Allocation never waits for the collector.** A budget of 8 for each word that you allocate kept up
   with a heap that's a third live. After `:out_of_memory`, keep stepping or call `collect`.
+- **Copying is allocating, and not loading.** A copy counts as a new object of its size, toward the
+  next cycle and the pace. It moves nothing and adds to none of the report's totals, and its time
+  goes with the object's size. The references that it takes may be stale, so the first load of each
+  can still count as a repair.
 - **A paced step saves you guessing a budget.** It does little when there's room to spare, more as
   room runs out, and all of its limit when there's no page left to allocate. What a limit cuts short
   is made up by the next steps. Both kinds can be mixed on one heap.
 - **Watch `live_words` and `refusals`.** The first is the size, with headers, of what the latest
   finished cycle's marking reached. It's 0 until a cycle has finished, and leaves out what was made
-  during that cycle, so it's exact after a `collect`. The second counts each `:out_of_memory`.
+  during that cycle, copies included, so it's exact after a `collect`. The second counts each
+  `:out_of_memory`.
 - **A heap that has run out takes several cycles to recover,** since the collector needs free pages
   to move objects to. Until then it keeps back up to an eighth of the pages, so an allocation can be
   refused while the report shows some free. Loads and writes go on as usual.
@@ -91,7 +97,7 @@ hundred between paced steps, since each cycle closes the page that was being fil
 
 ## How a cycle goes
 1. **Marking.** A pause changes the good color and marks from the roots. Steps and loads mark the
-   rest, and repair the stale references that the last cycle left.
+   rest, and repair the stale references that the last cycle left. A copy marks what it refers to.
 2. **Releasing.** Nothing reachable is stale now, so the last cycle's forwarding tables go.
 3. **Selecting.** Empty pages are freed. One that's at most half live gets a forwarding table, and
    room is set aside for its objects, so that a load can always move one. When room is short,
@@ -165,6 +171,11 @@ the lemmas. None of that is in the built code.
 - **No write is lost.** `value` returns what was last set, wherever the object has moved since. A
   write changes only its own field, and the collector changes none that you can see.
 - **Nothing reachable is freed or overwritten.** A new object is blank, and has room of its own.
+- **A copy starts out holding just what its original holds,** in any phase, and is an object of its
+  own, so a write to one never changes the other. Copying changes no other object, moves none, adds
+  to none of the report's totals, and leaves the Refs in hand good.
+- **A copy is refused just when a new object of its size would be.** That's counted in `refusals`,
+  and changes no object.
 - **A table is held as long as a reachable reference needs it,** even once its page has been reused.
   It gives each object its own room, within what was set aside for its page.
 - **A root lasts until it's removed,** and keeps its object whatever is done with other roots.
@@ -198,6 +209,7 @@ Where the proofs stop:
 - **The promises in "Sizing a heap",** when room counts as short, and which pages are emptied.
   tests/capacity.tests tries them on drawn heaps, up to their capacity and beyond.
 - **That paced steps keep ahead,** and do little when there's room. test/paced.sh runs the two days.
+- **That a copy counts like a new object** toward when a cycle is due and toward the pace.
 - **That garbage comes back,** that an emptied page can be reused at once, that tables do go, and
   that cycles start when they're due and end. That includes a full heap's recovery while dispatchers
   keep allocating.
