@@ -162,9 +162,8 @@ pages small, and keep incidents in an index, and not each under its own root.
 ## What's proved
 The heap is proved to behave like a model in which objects never move and are never freed, for any
 size of heap, however full its pages, and any order of operations and steps of either kind.
-model.stet has the model and says when a heap is *sound*. A new heap is, and each call keeps it so.
-proofs/promises.stet states the spec's rules from a dispatcher's side, and the rest of proofs/ has
-the lemmas. None of that is in the built code.
+model.stet has the model, and proofs/promises.stet states the spec's rules from a dispatcher's side.
+The rest of proofs/ has the lemmas. None of that is in the built code.
 
 - **One copy.** `load` and `load_root` return the object that was last stored there. Two Refs that
   haven't expired are equal exactly when they're for the same object.
@@ -176,25 +175,27 @@ the lemmas. None of that is in the built code.
   to none of the report's totals, and leaves the Refs in hand good.
 - **A copy is refused just when a new object of its size would be.** That's counted in `refusals`,
   and changes no object.
-- **A table is held as long as a reachable reference needs it,** even once its page has been reused.
-  It gives each object its own room, within what was set aside for its page.
+- **A forwarding table is held as long as a reachable reference needs it,** even once its page has
+  been reused. It never sends two objects to the same place.
 - **A root lasts until it's removed,** and keeps its object whatever is done with other roots.
-- **A load always ends, and never panics,** however full the heap is, unless a count in the report
-  has reached 2^63. Afterward the field or root passes the bit test. If it already did, the load
-  changes nothing but the trails. `repairs` counts just the loads that failed the test.
+- **A load always succeeds,** however full the heap is. It can only panic for a caller's mistake,
+  such as an expired `Ref`, or if a count in the report has reached 2^63.
+- **A load repairs what it reads,** so that the field or root then passes the bit test. One that
+  needs no repair changes nothing but the trails. `repairs` counts just the loads that needed one.
 - **A pause changes no object and no forwarding table.** The first changes no marks but those of the
   roots' objects. The second changes only the phase, the colors and where relocation starts.
-- **A step goes over its budget, or a paced one over its limit,** by at most two pages' worth or the
-  number of roots, in work as it counts it.
+- **A step does little more work than its budget or limit.** The count that it returns is over by at
+  most the words in two pages, or by the number of roots if that's larger.
 - **A paced step returns 0** just when its limit is 0, or no cycle is under way or due.
 - **The trails and the scout never panic,** and all of the above holds whatever is in them. They can
   only read the heap, and their methods return nothing for it to act on.
 - **An allocation is only refused** if it's larger than a page, or if no page is free but those that
-  are kept back. That's one page, or up to an eighth of them while the collector is still at work
-  after an earlier refusal. `refusals` counts just those that were refused for lack of room.
+  are kept back. That's one page, or up to an eighth of the heap while the collector is still at
+  work after an earlier refusal. `refusals` counts just those that were refused for lack of room.
 
 Where the proofs stop:
-- They take it that each `Ref` and `Root` is used with the heap that it came from, which nothing checks.
+- They take it that each `Ref` and `Root` is used with the heap that it came from, which nothing
+  checks. So `allocate_copy` can't copy from one heap to another, and may copy the wrong object.
 - Apart from loads, the trails and the scout, they're about calls that return. They don't say that
   the other calls can't panic, or that a cycle ends.
 - They say what a call changes, and not how long it takes.
