@@ -4,13 +4,15 @@
 // of the room that's left, and charges each word that's allocated for its part. So the pace rises
 // as the room shrinks, whatever the heap holds.
 
+pub type Share = Int where 1 <= it <= 16
+
 pub type Pacer {
   // The words that have been allocated and not charged for yet.
-  new_words: Int = 0,
+  new_words: Size = 0,
   // What this cycle's allocation has called for, and what steps of either kind have done.
-  work_wanted: Int = 0,
-  work_done: Int = 0,
-  last_cycle_work: Int = 0,
+  work_wanted: Size = 0,
+  work_done: Size = 0,
+  last_cycle_work: Size = 0,
 }
 
 pub fn Pacer.new() -> Pacer { Pacer {} }
@@ -22,8 +24,13 @@ pub fn Pacer.count_work(edit self, work: Int) { @work_done += work }
 pub fn Pacer.end_cycle(edit self) { self = Pacer { last_cycle_work: @work_done } }
 
 // Returns the work that's needed now, for a cycle to take one part in `share` of the spare room.
-pub fn Pacer.next_budget(edit self, spare_words: Size, share: Int) -> Size {
+pub fn Pacer.next_budget(edit self, spare_words: Size, share: Share) -> Size {
+  // This runs at every paced step, for however long the collector is behind.
+  claim never panics
   claim result > 0
+
+  // What it asked for before and wasn't done is still wanted.
+  claim result >= old @work_wanted - @work_done
 
   // A step counts as a word, so that a cycle still gets on in a quiet spell.
   words = max(replace(edit @new_words, 0), 1)
