@@ -23,6 +23,8 @@ None.
 10. A copy of a record starts out holding just what its original holds, in any phase of a cycle.
 11. Writing a field of a copy or of its original never changes a field of the other.
 12. A refused copy changes no record.
+13. No step stops the program, whatever the heap's size or the limit, and however far behind the
+    collector is.
 
 ## Other rules
 - A forwarding table goes after the next cycle's marking, even if loads repaired its last stale

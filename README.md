@@ -187,6 +187,7 @@ The rest of proofs/ has the lemmas. None of that is in the built code.
 - **A step does little more work than its budget or limit.** The count that it returns is over by at
   most the words in two pages, or by the number of roots if that's larger.
 - **A paced step returns 0** just when its limit is 0, or no cycle is under way or due.
+- **Working out the pace never panics,** however long the collector has been behind.
 - **The trails and the scout never panic,** and all of the above holds whatever is in them. They can
   only read the heap, and their methods return nothing for it to act on.
 - **An allocation is only refused** if it's larger than a page, or if no page is free but those that
@@ -196,8 +197,8 @@ The rest of proofs/ has the lemmas. None of that is in the built code.
 Where the proofs stop:
 - They take it that each `Ref` and `Root` is used with the heap that it came from, which nothing
   checks. So `allocate_copy` can't copy from one heap to another, and may copy the wrong object.
-- Apart from loads, the trails and the scout, they're about calls that return. They don't say that
-  the other calls can't panic, or that a cycle ends.
+- Apart from loads, the pace, the trails and the scout, they're about calls that return. They don't
+  say that the rest of a step or the other calls can't panic, or that a cycle ends.
 - They say what a call changes, and not how long it takes.
 - They're about one call at a time, so threads need their lock.
 
@@ -216,6 +217,8 @@ Where the proofs stop:
   keep allocating.
 - **That steps and valid operations don't panic.** Random ones run beside a model, and everything
   reachable is compared after each. Another test races three dispatchers and a collector.
+  test/stall.sh takes 600 million paced steps that may do no work, and slow/rest.sh, which is run by
+  hand, brings heaps of 1 and 8 GiB to rest after they've run out.
 - **That tuning changed no step's work and no report.** The untuned heap is kept in
   tests/plain.tests, and random calls and small days have to get the same values, work and reports
   from both. test/day.sh checks the whole day against what the untuned heap printed, and the two

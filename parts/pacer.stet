@@ -4,6 +4,10 @@
 // of the room that's left, and charges each word that's allocated for its part. So the pace rises
 // as the room shrinks, whatever the heap holds.
 
+// No step can be given a larger limit than this, and no cycle takes as much. So to want more would
+// make no difference to any step.
+const most_work = 1 << 56
+
 pub type Share = Int where 1 <= it <= 16
 
 pub type Pacer {
@@ -37,6 +41,7 @@ pub fn Pacer.next_budget(edit self, spare_words: Size, share: Share) -> Size {
 
   // A cycle that has outrun the last one may have as far to go again.
   expected_work = max(@last_cycle_work, @work_done)
-  @work_wanted += words * (1 + share * expected_work / (spare_words + words))
+  charge = words * (1 + share * expected_work / (spare_words + words))
+  @work_wanted = min(@work_wanted + charge, most_work)
   max(@work_wanted - @work_done, 1)
 }

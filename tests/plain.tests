@@ -235,6 +235,7 @@ pub fn Heap.paced_step(edit self, limit: Size) -> Int {
   room = @pages_to_allocate() * @pages.words_each + words
   share = if @pages_wanted > 0 { 16 } else { 8 }
   @work_wanted += words + words * (share * max(@cycle_work, @last_cycle_work) / room)
+  @work_wanted = min(@work_wanted, 1 << 56)
   @unpaced_words = 0
   var work = @step(min(limit, max(@work_wanted - @cycle_work, 1)))
   if @pages_to_allocate() == 0 { work += @step(max(limit - work, 0)) }
