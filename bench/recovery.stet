@@ -15,7 +15,7 @@ type Problem = bad_arguments | worked_with_no_limit | lost_records
 Problem is Shown {
   fn text(self) -> Text {
     match self {
-      :bad_arguments => "the arguments are stall or rest, PAGES, RECORD_WORDS, PERCENT_KEPT, LIMIT"
+      :bad_arguments => "the arguments are ask|collect|rest|stall PAGES WORDS PERCENT_KEPT [LIMIT]"
       :worked_with_no_limit => "a paced step with a limit of 0 did some work"
       :lost_records => "a chain doesn't have the records that were put in it"
     }
@@ -61,6 +61,20 @@ fn Center.stall(edit self) {
   }
 }
 
+fn Center.ask_until_taken(edit self, limit: Int) {
+  while not @takes_record() { _ = @heap.paced_step(limit) }
+}
+
+fn Center.takes_record(edit self) -> Bool {
+  _ = @heap.allocate(references: 1, values: @record_words - 2) catch _ { return false }
+  true
+}
+
+fn Center.collect(edit self) {
+  @heap.collect()
+  _ = @heap.allocate(references: 0, values: page_words - 1)
+}
+
 fn Center.step_until_rest(edit self, limit: Int) {
   while @heap.paced_step(limit) > 0 {}
   _ = @heap.allocate(references: 1, values: @record_words - 2)
@@ -68,18 +82,18 @@ fn Center.step_until_rest(edit self, limit: Int) {
 
 fn main() {
   arguments = Env.args()
-  if arguments.size != 5 { fail Problem.bad_arguments }
+  if arguments.size < 4 { fail Problem.bad_arguments }
   numbers = arguments[1..].map(word => word.to_int() else fail Problem.bad_arguments)
   page_count = PageCount.of(numbers[0]) else fail Problem.bad_arguments
-  limit = numbers[3]
+  limit = numbers.get(3) else 1000
   var center = Center.run_out(page_count, record_words: numbers[1], percent_kept: numbers[2])
   start = Clock.monotonic()
-  if arguments[0] == "stall" {
-    center.stall()
-  } else if arguments[0] == "rest" {
-    center.step_until_rest(limit)
-  } else {
-    fail Problem.bad_arguments
+  match arguments[0] {
+    "ask" => center.ask_until_taken(limit)
+    "collect" => center.collect()
+    "rest" => center.step_until_rest(limit)
+    "stall" => center.stall()
+    else => fail Problem.bad_arguments
   }
 
   Log.line("that took {Clock.monotonic() - start}")
