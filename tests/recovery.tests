@@ -199,3 +199,69 @@ test "steps don't go quiet until there's room for what was refused in the middle
   expect heap.step(1000) < 1000 and heap.report().totals.cycles == cycles
   expect heap.allocate(0, size - 1) succeeds
 }
+
+type LargeHeapPages = Int where 128 <= it <= 640
+type PercentKept = Int where 0 <= it <= 79
+type SmallSize = Int where 2 <= it <= 4
+
+// Makes records until one is refused, and keeps an even share of them in a chain.
+fn run_out(edit heap: Heap, size: Int, percent_kept: Int) -> Root {
+  root = heap.add_root(none)
+  var made = 0
+  loop {
+    object = heap.allocate(references: 1, values: size - 2) catch _ { return root }
+    made += 1
+    if made * percent_kept % 100 >= percent_kept { continue }
+    heap.store(object, 0, heap.load_root(root))
+    heap.store_root(root, object)
+  }
+}
+
+// Asks for a record before each step, and returns how many cycles went by until one was taken.
+fn cycles_until_taken(edit heap: Heap, size: Int, is_paced: Bool) -> Int {
+  before = heap.report().totals.cycles
+  loop {
+    _ = heap.allocate(0, size - 1) catch _ {
+      _ = if is_paced { heap.paced_step(100) } else { heap.step(100) }
+      continue
+    }
+
+    return heap.report().totals.cycles - before
+  }
+}
+
+test "a large heap that has run out recovers in a few cycles, however many pages it has" (
+  page_count: LargeHeapPages,
+  percent_kept: PercentKept,
+  size: SmallSize,
+  is_paced: Bool,
+) {
+  set_time_limit(120s)
+  var heap = Heap(page_count, page_words: 64)
+  _ = run_out(edit heap, size, percent_kept)
+  if each(false, true) {
+    expect cycles_until_taken(edit heap, size, is_paced) <= 10
+  } else {
+    heap.collect()
+    expect heap.report().totals.cycles <= 15
+  }
+}
+
+test "so does one that has been all live for a long time, while dispatchers kept asking" {
+  var heap = Heap(640, page_words: 64)
+  chains = List.filled_by(4, _ => heap.add_root(none))
+  var made = 0
+  while heap.report().totals.cycles < 30 {
+    object = heap.allocate(references: 1, values: 2) catch _ {
+      _ = heap.step(10_000)
+      continue
+    }
+
+    heap.store(object, 0, heap.load_root(chains[made % 4]))
+    heap.store_root(chains[made % 4], object)
+    made += 1
+  }
+
+  heap.remove_root(chains[0])
+  expect cycles_until_taken(edit heap, size: 4, is_paced: true) <= 10
+}
