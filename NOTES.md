@@ -25,6 +25,7 @@ None.
 12. A refused copy changes no record.
 13. No step stops the program, whatever the heap's size or the limit, and however far behind the
     collector is.
+14. A heap that has run out doesn't take more cycles to recover because it's larger.
 
 ## Other rules
 - A forwarding table goes after the next cycle's marking, even if loads repaired its last stale
@@ -33,13 +34,17 @@ None.
 - The usual load may prefetch beside its bit test, if that's bounded and changes no answer.
 - Using another heap's Ref or Root is the caller's mistake, and isn't checked.
 - A step doesn't stop inside an object.
-- A new heap can fill all but one page, which is kept back for the collector to move objects to.
+- A heap keeps pages back for the collector to move objects to, even when it's new. That's one page,
+  or one in 32, rounded down, if it has 128 or more.
+- A cycle that had room for every page that it wanted to empty, and finds the heap half live with no
+  page to allocate, lets dispatchers have one of those kept back, but never the last.
 - From a refused allocation, an eighth of the pages are kept back, and so is the room beside the
   survivors while the collector is filling it. That lasts until the end of a cycle that had room for
   every sparse page's objects, and that either had room for the fuller pages' too or leaves an
   eighth of the pages free.
 - A cycle is due once half of the pages that the last one left free are taken, after an allocation
-  fails for lack of room, or if the last one had no room for a page that it wanted to empty.
+  fails for lack of room, or if the last one had no room for a page that it wanted to empty. If it
+  left under a quarter of the pages free, a large heap goes by half of those that can be allocated.
 - But if a cycle saw a refusal, and leaves at most one page to allocate, the next waits for another
   refusal. That's unless what was refused still doesn't fit, or some page had no room.
 - A cycle takes at most half of the free pages, rounded up, for the objects that it moves. While an

@@ -66,9 +66,11 @@ demo/main.stet has three dispatchers, and prints each phase of the collector. Bu
   finished cycle's marking reached. It's 0 until a cycle has finished, and leaves out what was made
   during that cycle, copies included, so it's exact after a `collect`. The second counts each
   `:out_of_memory`.
-- **A heap that has run out takes several cycles to recover,** since the collector needs free pages
-  to move objects to. Until then it keeps back up to an eighth of the pages, so an allocation can be
-  refused while the report shows some free. Loads and writes go on as usual.
+- **Some pages are kept back,** since the collector needs free ones to move objects to. That's one
+  page, or one in 32 if the heap has 128 or more. So an allocation can be refused while the report
+  shows some free.
+- **A heap that has run out takes some cycles to recover,** but no more for being large. Until then
+  it keeps back up to an eighth of the pages. Loads and writes go on as usual.
 - **Threads share a heap behind a lock,** one operation at a time, as in tests/dispatchers.tests.
 
 ## Sizing a heap
@@ -191,8 +193,9 @@ The rest of proofs/ has the lemmas. None of that is in the built code.
 - **The trails and the scout never panic,** and all of the above holds whatever is in them. They can
   only read the heap, and their methods return nothing for it to act on.
 - **An allocation is only refused** if it's larger than a page, or if no page is free but those that
-  are kept back. That's one page, or up to an eighth of the heap while the collector is still at
-  work after an earlier refusal. `refusals` counts just those that were refused for lack of room.
+  are kept back. That's one page, or up to one in 32 in a heap of 128 or more, or up to an eighth of
+  the heap while the collector is still at work after an earlier refusal. `refusals` counts just
+  those that were refused for lack of room.
 
 Where the proofs stop:
 - They take it that each `Ref` and `Root` is used with the heap that it came from, which nothing
@@ -214,7 +217,7 @@ Where the proofs stop:
 - **That a copy counts like a new object** toward when a cycle is due and toward the pace.
 - **That garbage comes back,** that an emptied page can be reused at once, that tables do go, and
   that cycles start when they're due and end. That includes a full heap's recovery while dispatchers
-  keep allocating.
+  keep allocating. test/recovery.sh and tests/recovery.tests count the cycles that it takes.
 - **That steps and valid operations don't panic.** Random ones run beside a model, and everything
   reachable is compared after each. Another test races three dispatchers and a collector.
   test/stall.sh takes 600 million paced steps that may do no work, and slow/rest.sh, which is run by

@@ -424,21 +424,37 @@ fn Heap.end_cycle(edit self) {
   @totals.cycles += 1
   @live_words = @scanned_words
   @pacer.end_cycle()
-  @due_at_free_pages = @pages.free_count() / 2
+  @reserve = full_reserve(@pages.count)
+  @due_at_free_pages = @halfway_to_running_out()
   if @pages.free_count() >= @pages_wanted { @has_fuller_pages_waiting = false }
   if @has_pages_waiting() {
     @is_cycle_due = true
 
     // More pages may grow fit to empty in every cycle, so dispatchers can't wait for the last one.
-    has_won_enough = @pages.free_count() >= max(@pages.count / recovery_share, reserved_pages + 1)
+    has_won_enough = @pages.free_count() >= max(@pages.count / recovery_share, least_reserve + 1)
     if has_won_enough and not @is_short_of_room { @is_recovering = false }
   } else {
     @pages_wanted = 0
     @is_recovering = false
+    @spare_a_page_if_half_live()
     if @largest_refused > 0 { @wait_if_on_last_page() }
   }
 
   @phase = :idle
+}
+
+// When few pages are free, a large heap's reserve could be most of the half that's left for the
+// next cycle, so it isn't counted.
+fn Heap.halfway_to_running_out(self) -> Int {
+  free = @pages.free_count()
+  if free >= @pages.count / wanted_share { free / 2 } else { (free + @reserve - least_reserve) / 2 }
+}
+
+// A heap that's half live is promised room for any object, though large ones may leave hardly a
+// page free. A fuller heap keeps its whole reserve, to recover with once its objects are dropped.
+fn Heap.spare_a_page_if_half_live(edit self) {
+  if @live_words > (@pages.count - 2) * @pages.words_each / 2 { return }
+  @reserve = max(min(@reserve, @pages.free_count() - 1), least_reserve)
 }
 
 fn Heap.has_pages_waiting(self) -> Bool { @is_short_of_room or @has_fuller_pages_waiting }
@@ -448,7 +464,7 @@ fn Heap.has_pages_waiting(self) -> Bool { @is_short_of_room or @has_fuller_pages
 fn Heap.wait_if_on_last_page(edit self) {
   proved require not @is_recovering
 
-  available = @pages.free_count() - reserved_pages
+  available = @pages.free_count() - @reserve
   if available > 1 { return }
   @due_at_free_pages = 0
   if available == 1 or @largest_refused <= max(@new_objects.room(), @survivors.room()) {

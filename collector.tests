@@ -146,6 +146,7 @@ fn Heap.duplicate(self) -> Heap {
     bad_mask: @bad_mask,
     turn: @turn,
     phase: @phase,
+    reserve: @reserve,
     due_at_free_pages: @due_at_free_pages,
     is_cycle_due: @is_cycle_due,
     pacer: @pacer,

@@ -22,14 +22,19 @@ import ./parts/scout { Scout, Terrain }
 import ./parts/tags { Address, Color }
 import ./parts/trails { Trails }
 
-// One page is kept back, so that the collector always has somewhere to move objects to.
-const reserved_pages = 1
+// At least one page is kept back, so that the collector always has somewhere to move objects to.
+const least_reserve = 1
 
-// A cycle only wins back about as many pages as it had to move objects to. So a heap that has run
-// out keeps back one page in this many, or dispatchers would take each one and leave it stuck.
+// A cycle only wins back a share of the pages that it had to move objects to. So a large heap keeps
+// back one page in this many, or the larger it was, the more cycles it would take to recover.
+const reserve_share = 32
+const large_heap_pages = 128
+
+// A heap that has run out keeps back one page in this many, or dispatchers would take each one that
+// was won and leave it stuck.
 const recovery_share = 8
 
-pub type PageCount = Size where it > reserved_pages
+pub type PageCount = Size where it > least_reserve
 pub type PageWords = pages.PageWords
 
 // An object that an operation has in hand. Until they expire, two Refs are equal if they're for the
@@ -102,6 +107,8 @@ pub unique type Heap {
   // Counts the calls of the collector, to tell which Refs have expired.
   turn: Int = 0,
   phase: Phase = :idle,
+  // The free pages that dispatchers may not take, even when the heap isn't recovering.
+  reserve: Int,
   // The next cycle is due once half of the pages that the last one left free have been taken.
   due_at_free_pages: Int,
   is_cycle_due: Bool = false,
@@ -147,6 +154,7 @@ pub unique type Heap {
   claim @words.size == page_start(@pages.count, @pages.words_each)
   claim @marks.size * bitmap.block_size == @words.size
   claim @forwarding.page_count() == @pages.count and @forwarding.words_each() == @pages.words_each
+  claim least_reserve <= @reserve <= full_reserve(@pages.count)
   // A heap only recovers after a refusal, and never once the collector has gone quiet.
   claim if @is_recovering { @is_cycle_due or @phase is not :idle }
   claim every pub method except [allocate, allocate_copy] {
@@ -171,6 +179,7 @@ pub fn Heap.new(page_count: PageCount, page_words: PageWords = 4096) -> Heap {
     pages: Pages(page_count, page_words),
     forwarding: Forwarding(page_count, page_words),
     trails: Trails(word_count),
+    reserve: full_reserve(page_count),
     due_at_free_pages: page_count / 2,
     marks: memory.mapped(word_count / bitmap.block_size, u64(0)),
     unscanned: memory.room_for(word_count, 0),
@@ -198,14 +207,23 @@ pub fn Heap.allocate(edit self, references: Size, values: Size) -> Ref fails All
   claim if (old self).is_sound() and succeeds { @holds(result, old @model.objects.size) }
 
   // It's only refused if it's too large, or if no page is free but those that are kept back. That's
-  // just one, unless the collector is still at work on an earlier refusal.
+  // one, or one in 32 of a large heap's, unless the collector is still at work on an earlier
+  // refusal.
   spec is_too_large = 1 + references + values > old @pages.words_each
+  spec count = old @pages.count
+  spec kept_back = if old @is_recovering {
+    count / 8
+  } else if count >= 128 {
+    count / 32
+  } else {
+    1
+  }
+
   claim (fails :larger_than_a_page) == is_too_large
   claim @is_recovering == (old @is_recovering or (fails :out_of_memory))
   claim @refusals == old @refusals + Int(fails :out_of_memory)
   claim if fails :out_of_memory {
-    @is_cycle_due
-      and old @pages.free_count() <= max(1, if old @is_recovering { @pages.count / 8 } else { 0 })
+    @is_cycle_due and old @pages.free_count() <= max(1, kept_back)
   }
 
   size = 1 + references + values
@@ -294,7 +312,11 @@ fn Heap.find_room(edit self, size: Size) -> Int fails AllocationError {
 fn Heap.spare_pages(self) -> Size { max(@pages.free_count() - @pages_kept_back(), 0) }
 
 fn Heap.pages_kept_back(self) -> Int {
-  if @is_recovering { max(@pages.count / recovery_share, reserved_pages) } else { reserved_pages }
+  if @is_recovering { max(@pages.count / recovery_share, least_reserve) } else { @reserve }
+}
+
+fn full_reserve(page_count: Size) -> Int {
+  if page_count < large_heap_pages { least_reserve } else { page_count / reserve_share }
 }
 
 inline fn Heap.carve_new(edit self, size: Size) -> Int? {

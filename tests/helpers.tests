@@ -50,6 +50,11 @@ pub fn fill_with_garbage(edit heap: Heap) {
   }
 }
 
+// The pages that a new heap keeps back.
+pub fn reserve_of(page_count: Int) -> Int {
+  if page_count < 128 { 1 } else { page_count / 32 }
+}
+
 // A record takes 4 words.
 pub fn record(edit heap: Heap) -> Ref { heap.allocate(references: 0, values: 3) }
 

@@ -43,7 +43,7 @@ test "paced steps do nothing until a cycle starts, and then finish it with no al
   expect heap.report().live_words == 64 and heap.report().totals.cycles == 1
 }
 
-// Leaves this many of 400 pages in use, and a cycle under way.
+// Leaves this many of 400 pages in use, and a cycle under way. Twelve are kept back.
 fn collecting_heap(live_pages: Int) -> Heap {
   var heap = Heap(400, page_words: 64)
   _ = make_records(edit heap, 16 * live_pages, keep: 1, of: 1)
@@ -63,7 +63,7 @@ fn work_for_records(edit heap: Heap, count: Int) -> Int {
 }
 
 test "paced steps do little when there's room to spare, and more as it runs out" {
-  means = [40, 200, 340, 390, 398].map(live_pages => {
+  means = [40, 200, 340, 379, 387].map(live_pages => {
     var heap = collecting_heap(live_pages)
     work_for_records(edit heap, 5) / 5
   })

@@ -7,8 +7,6 @@ import ../parts/header
 import ../parts/pages { PageWords, Pages, Region }
 import ../parts/roots { Root, Roots }
 
-const reserved_pages = 1
-
 table Color   | bit: Int {
   marked_even | 0b001
   marked_odd  | 0b010
@@ -36,6 +34,8 @@ pub unique type Heap {
   stale_color: Color = :marked_odd,
   turn: Int = 0,
   phase: Phase = :idle,
+  // The pages of the reserve that the last cycle gave to dispatchers.
+  pages_spared: Int = 0,
   due_at_free_pages: Int,
   is_cycle_due: Bool = false,
   unpaced_words: Int = 0,
@@ -111,8 +111,12 @@ pub fn Heap.allocate_copy(edit self, original: Ref) -> Ref fails AllocationError
   object
 }
 
+fn Heap.reserve(self) -> Int {
+  if @pages.count >= 128 { @pages.count / 32 - @pages_spared } else { 1 }
+}
+
 fn Heap.pages_to_allocate(self) -> Int {
-  kept_back = if @is_recovering and @pages.count >= 8 { @pages.count / 8 } else { reserved_pages }
+  kept_back = if @is_recovering and @pages.count >= 8 { @pages.count / 8 } else { @reserve() }
   max(@pages.free_count() - kept_back, 0)
 }
 
@@ -337,8 +341,8 @@ fn Heap.release_next_table(edit self) -> Int {
   @survivor_pages = 0
   @is_short_of_room = false
   @has_fuller_pages_waiting = false
-  if @pages.count > 2 and 8 * (@pages.free_count() - 1) <= @pages.count {
-    @pages_wanted = max(@pages_wanted, 1 + (@pages.count + 3) / 4)
+  if @pages.count > 2 and 8 * (@pages.free_count() - @reserve()) <= @pages.count {
+    @pages_wanted = max(@pages_wanted, @reserve() + (@pages.count + 3) / 4)
   }
 
   @decided.clear()
@@ -361,7 +365,8 @@ fn Heap.end_cycle(edit self) {
   @last_cycle_work = replace(edit @cycle_work, 0)
   @unpaced_words = 0
   @work_wanted = 0
-  @due_at_free_pages = free / 2
+  @pages_spared = 0
+  @due_at_free_pages = (free + if free < @pages.count / 4 { @reserve() - 1 } else { 0 }) / 2
   @has_fuller_pages_waiting = @has_fuller_pages_waiting and free < @pages_wanted
   is_still_full = @has_fuller_pages_waiting and (free < 2 or free < @pages.count / 8)
   @is_recovering = @is_recovering and (@is_short_of_room or is_still_full)
@@ -371,10 +376,12 @@ fn Heap.end_cycle(edit self) {
   }
 
   @pages_wanted = 0
-  if @largest_refused == 0 or free > 2 { return }
+  is_half_live = 2 * @live_words <= (@pages.count - 2) * @pages.words_each
+  while is_half_live and @pages_to_allocate() == 0 and @reserve() > 1 { @pages_spared += 1 }
+  if @largest_refused == 0 or @pages_to_allocate() > 1 { return }
   @due_at_free_pages = 0
   fits = [@new_objects, @survivors].any(region => region.next + @largest_refused <= region.end)
-  if fits or free == 2 { @is_cycle_due = false }
+  if fits or @pages_to_allocate() == 1 { @is_cycle_due = false }
 }
 
 fn Heap.select_next_page(edit self) -> Int {

@@ -2,7 +2,7 @@
 
 import healheap { Heap, Root }
 import random
-import ./helpers { chain }
+import ./helpers { chain, reserve_of }
 
 const page_words = 512
 const shelf_size = 31
@@ -86,9 +86,12 @@ data Run { pages: Int, live_words: Int, is_packed: Bool }
 
 type Layout = List<Run> where 1 <= it.size <= 6
 
-// Only the page that's kept back is free.
+// Only the pages that are kept back are free.
 fn full_heap(layout: Layout) -> Heap {
-  var heap = Heap(layout.sum(run => run.pages) + 1, page_words: 64)
+  used = layout.sum(run => run.pages)
+  var page_count = used + 1
+  while page_count - reserve_of(page_count) < used { page_count += 1 }
+  var heap = Heap(page_count, page_words: 64)
   for run in layout {
     for _ in 0..run.pages {
       garbage = 64 - run.live_words
