@@ -2,7 +2,10 @@
 
 import healheap { Heap }
 import random
-import ./helpers { Kept, at_root, fill_with_records, have_their_numbers, make_records, record }
+import ./helpers {
+  Kept, at_root, fill_with_records, have_their_numbers, make_records, record, reserve_of,
+  step_until_rest,
+}
 
 test "a full collection wins back the garbage in pages that are nine sixteenths live" {
   var heap = Heap(100, page_words: 64)
@@ -80,6 +83,39 @@ test "the sparsest pages get the room first, wherever they are" {
   expect heap.report().tables_held == 4 and moves(heap) == 4 * 8
 }
 
+fn fill_with_pages(edit heap: Heap) -> Int {
+  var count = 0
+  loop {
+    _ = heap.add_root(heap.allocate(0, 63) catch _ { return count })
+    count += 1
+  }
+}
+
+test "a new heap keeps back one page, or one in 32 if it has 128 or more" {
+  (page_count, usable) = each((100, 99), (127, 126), (128, 124), (159, 155), (160, 155))
+  var heap = Heap(page_count, page_words: 64)
+  expect fill_with_pages(edit heap) == usable
+  heap.collect()
+  expect fill_with_pages(edit heap) == 0
+}
+
+test "a large heap that's half live gives up pages that it keeps back, if no others can be won" {
+  (page_count, page_words, count) = each((128, 4096, 125), (512, 1024, 509))
+  uses_steps = each(false, true)
+  var heap = Heap(page_count, page_words)
+  for _ in 0..count {
+    object = heap.allocate(0, page_words / 2) catch :out_of_memory {
+      if uses_steps { step_until_rest(edit heap) } else { heap.collect() }
+      heap.allocate(0, page_words / 2)
+    }
+
+    _ = heap.add_root(object)
+  }
+
+  heap.collect()
+  expect heap.allocate(0, page_words - 1) succeeds
+}
+
 type PageCount = Int where 3 <= it <= 60
 type Doublings = Int where 0 <= it <= 2
 type Percent = Int where 0 <= it <= 100
@@ -89,19 +125,29 @@ type Budget = Int where 1 <= it <= 300
 data Plan { seed: Int, page_count: PageCount, wider: Doublings, shares: List<Percent> }
   where 1 <= shares.size <= 4
 
-type Center { heap: Heap, plan: Plan, kept: List<Kept> = [], live_words: Int = 0, rng: random.Rng }
+type Center {
+  heap: Heap,
+  plan: Plan,
+  page_count: Int,
+  kept: List<Kept> = [],
+  live_words: Int = 0,
+  rng: random.Rng,
+}
 
 fn Center.page_words(self) -> Int { 64 << @plan.wider }
 
-fn Center.capacity(self) -> Int { (@plan.page_count - 2) * @page_words() * 4 / 5 }
+fn Center.capacity(self) -> Int { (@page_count - 2) * @page_words() * 4 / 5 }
 
 // Opens every page that it may, with no refusal. An object takes up to one part in `parts` of one.
+// Each plan is also tried in a heap that's large enough to keep back more than a page.
 fn Center.new(plan: Plan, parts: Int) -> Center {
+  page_count = plan.page_count + each(0, 125)
   page_words = 64 << plan.wider
-  var center = Center { heap: Heap(plan.page_count, page_words), plan, rng: random.new(plan.seed) }
-  while center.heap.report().free_pages > 1 {
-    pages_used = plan.page_count - center.heap.report().free_pages
-    share = plan.shares[pages_used * plan.shares.size / plan.page_count]
+  heap = Heap(page_count, page_words)
+  var center = Center { heap, plan, page_count, rng: random.new(plan.seed) }
+  while center.heap.report().free_pages > reserve_of(page_count) {
+    pages_used = page_count - center.heap.report().free_pages
+    share = plan.shares[pages_used * plan.shares.size / page_count]
     size = center.rng.between(2, page_words / parts)
     object = center.heap.allocate(0, size - 1)
     if center.rng.below(100) >= share { continue }
@@ -173,7 +219,7 @@ fn Center.step(edit self, budget: Int, is_paced: Bool) -> Int {
 }
 
 // The first cycles may win a sixteenth of a page each, but then the free pages grow by a share.
-fn Center.most_cycles(self) -> Int { 16 * @plan.page_count.bit_width() }
+fn Center.most_cycles(self) -> Int { 16 * @page_count.bit_width() }
 
 test "steps get a heap at its capacity back to taking records, and keep it going" (
   plan: Plan,
@@ -208,7 +254,7 @@ test "one full collection makes room in a heap that's half live, with objects of
 ) {
   set_time_limit(120s)
   var center = Center(plan, parts)
-  center.drop_down_to((plan.page_count - 2) * center.page_words() / 2)
+  center.drop_down_to((center.page_count - 2) * center.page_words() / 2)
   if has_run_out { center.run_out() }
   center.heap.collect()
   expect center.heap.allocate(0, center.page_words() - 1) succeeds

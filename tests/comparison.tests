@@ -201,6 +201,12 @@ test "so do small days in a crowded heap" (seed: Int, is_paced: Bool) {
   expect compare_day(seed, 2, 40, page_words: 256, words_per_incident: 125, is_paced).cycles > 2
 }
 
+test "and in one that keeps back more than a page" {
+  words_per_incident = each(95, 110, 125, 200)
+  is_paced = each(false, true)
+  expect compare_day(1, 4, 40, page_words: 64, words_per_incident, is_paced).cycles > 2
+}
+
 test "a day with the benchmark's shelves and pages gets the plain heap's answers" {
   set_time_limit(120s)
   totals = compare_day(seed: 1, shelves: 2, shelf_size: 1024, page_words: 4096)

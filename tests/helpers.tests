@@ -43,6 +43,10 @@ pub fn step_until(edit heap: Heap, phase: Phase) {
   while heap.report().phase != phase { expect heap.step(1) > 0 }
 }
 
+pub fn step_until_rest(edit heap: Heap) {
+  while heap.paced_step(1000) > 0 {}
+}
+
 // Overwrites all the room that can be allocated, so that anything freed by mistake is lost.
 pub fn fill_with_garbage(edit heap: Heap) {
   loop {
