@@ -3,7 +3,7 @@
 import healheap { Heap }
 import random
 import ./helpers {
-  Kept, at_root, fill_with_records, have_their_numbers, make_records, record, reserve_of,
+  Kept, at_root, fill_with_records, have_their_numbers, incident, make_records, record, reserve_of,
   step_until_rest,
 }
 
@@ -27,6 +27,24 @@ test "a full collection makes room for a whole page, in a heap that's three quar
   expect heap.allocate(0, 63) succeeds
   expect heap.allocate(0, 64) fails :larger_than_a_page
   expect heap.report().refusals == 1
+}
+
+// Copies each record in one operation, and keeps no copy.
+fn archive(edit heap: Heap, records: [Kept]) {
+  for kept in records { _ = heap.allocate_copy(at_root(edit heap, kept.root)) }
+}
+
+test "steps make room for an operation that was refused, if it fits the capacity" {
+  var heap = Heap(100), kept = List<Kept>()
+  for number in 0..16_640 {
+    object = incident(edit heap, number, size: 16)
+    if number % 16 < 9 { kept.push(Kept { root: heap.add_root(object), number }) }
+  }
+
+  expect archive(edit heap, kept) fails :out_of_memory
+  step_until_rest(edit heap)
+  expect archive(edit heap, kept) succeeds
+  expect kept.size == 9360 and have_their_numbers(edit heap, kept)
 }
 
 test "a heap that has always had half of its pages free moves no fuller page" {
