@@ -216,24 +216,70 @@ test "within the capacity, any full collection makes room for a page" (
   expect have_their_numbers(edit center.heap, center.kept)
 }
 
+fn Center.fill_to_capacity(edit self) {
+  var room = @capacity() - @live_words
+  largest = @page_words() / 16
+  while room > 0 {
+    size = min(@rng.between(largest - 1, largest), room)
+    _ = @heap.allocate(0, size - 1)
+    room -= size
+  }
+}
+
 test "one that follows a refusal makes room up to the capacity" (plan: Plan, has_run_out: Bool) {
   set_time_limit(120s)
   var center = center_within_capacity(plan, has_run_out)
   center.run_out()
   center.heap.collect()
-  var room = center.capacity() - center.live_words
-  largest = center.page_words() / 16
-  while room > 0 {
-    size = min(center.rng.between(largest - 1, largest), room)
-    expect center.heap.allocate(0, size - 1) succeeds
-    room -= size
-  }
-
+  expect center.fill_to_capacity() succeeds
   expect have_their_numbers(edit center.heap, center.kept)
 }
 
 fn Center.step(edit self, budget: Int, is_paced: Bool) -> Int {
   if is_paced { @heap.paced_step(budget) } else { @heap.step(budget) }
+}
+
+// The last refusal may come anywhere in a cycle, and that cycle may have marked what's then
+// dropped.
+test "so do steps, by the time that they come to rest" (
+  plan: Plan,
+  budget: Budget,
+  is_paced: Bool,
+  starts_cycle: Bool,
+  percent_of_capacity: Percent,
+) {
+  set_time_limit(120s)
+  var center = Center(plan, parts: 16)
+  for _ in 0..center.rng.below(3) {
+    if center.rng.below(2) == 0 { center.run_out() } else { center.heap.start_cycle() }
+    _ = center.heap.step(center.rng.below(1 << center.rng.below(14)))
+  }
+
+  center.run_out()
+  if starts_cycle { center.heap.start_cycle() }
+  center.drop_down_to(center.capacity() * percent_of_capacity / 100)
+  while center.step(budget, is_paced) > 0 {}
+  expect center.fill_to_capacity() succeeds
+  expect have_their_numbers(edit center.heap, center.kept)
+}
+
+type LivePages = Int where 1 <= it <= 8
+
+// That cycle leaves a page to allocate, or just the room beside a few records.
+test "they do even if the cycle that saw the refusal wins room for it, and no more" (
+  live_pages: LivePages,
+  budget: Budget,
+  is_paced: Bool,
+) {
+  page_count = live_pages + 2
+  var heap = Heap(page_count, page_words: 64)
+  kept = make_records(edit heap, 16 * live_pages + each(0, 2), keep: 1, of: 1)
+  _ = record(edit heap)
+  heap.start_cycle()
+  expect record(edit heap) fails :out_of_memory
+  for dropped in kept { heap.remove_root(dropped.root) }
+  while (if is_paced { heap.paced_step(budget) } else { heap.step(budget) }) > 0 {}
+  for _ in 0..(page_count - 2) * 64 * 4 / 5 / 4 { expect record(edit heap) succeeds }
 }
 
 // The first cycles may win a sixteenth of a page each, but then the free pages grow by a share.
