@@ -18,7 +18,8 @@ None.
    asking.
 8. A full collection always makes room for an object of any size, in a heap of small records that's
    within its capacity, or in any heap that's half live. Straight after a refusal, it makes room for
-   small records up to the capacity. README.md defines these.
+   small records up to the capacity. So do steps of either kind, by the time that they come to rest,
+   if no record was made or dropped since they began. README.md defines these.
 9. However full the heap is, a full collection ends, and steps come to rest once allocation stops.
 10. A copy of a record starts out holding just what its original holds, in any phase of a cycle.
 11. Writing a field of a copy or of its original never changes a field of the other.
@@ -45,8 +46,12 @@ None.
 - A cycle is due once half of the pages that the last one left free are taken, after an allocation
   fails for lack of room, or if the last one had no room for a page that it wanted to empty. If it
   left under a quarter of the pages free, a large heap goes by half of those that can be allocated.
-- But if a cycle saw a refusal, and leaves at most one page to allocate, the next waits for another
-  refusal. That's unless what was refused still doesn't fit, or some page had no room.
+- But if a cycle saw a refusal, and leaves at most one page to allocate, the step ends there and the
+  next cycle waits. That's unless what was refused still doesn't fit, or some page had no room. A
+  record that's made during the wait puts the cycle off until another refusal.
+- That wait lasts until the next step, and twice as many steps each time that one runs out, until a
+  cycle leaves none due. A step that only waits returns more than 0.
+- A cycle that `start_cycle` begins while an eighth of the pages are kept back is followed by another.
 - A cycle takes at most half of the free pages, rounded up, for the objects that it moves. While an
   eighth are kept back, fuller pages' objects may take the rest.
 - A page that's more than half live is only moved when room is short, and never in a heap that has

@@ -80,6 +80,8 @@ page. If every live object is small, and what's live is within the capacity:
 - Any `collect` leaves room for one object of any size up to a page.
 - A `collect` straight after a refusal leaves room for new small objects, until they and what's live
   reach the capacity.
+- So do steps of either kind, once they come to rest after a refusal, if no object was made or
+  dropped since they began. They're at rest when one with a budget or limit above 0 returns 0.
 - Steps alone get a heap that has run out back to taking records, while dispatchers keep asking.
 
 With objects of any size, one `collect` makes room for any object if what's live fits in half of
@@ -89,8 +91,9 @@ to rest once allocation stops.
 **Room is short** once a cycle, as it starts to select pages, finds at most an eighth of them left
 to allocate. Pages that are up to seven eighths live are then emptied too, the sparsest first, in
 cycle after cycle. That goes on until a quarter of the pages can be allocated, or none is worth
-emptying. A `collect` that follows a refusal doesn't stop at a quarter. A heap that has always had
-half of its pages free never moves a page that's over half live.
+emptying. After a refusal, neither steps nor `collect` stop at a quarter, unless you allocate a whole
+heap's worth of pages before they've finished. A heap that has always had half of its pages free
+never moves a page that's over half live.
 
 A fuller heap costs more work, as the days below show. It's best not to let it run out. From one
 free page, a `collect` of 256 MiB that's three quarters live took 30 cycles, and 2 s with records of

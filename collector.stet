@@ -22,7 +22,11 @@ pub fn Heap.start_cycle(edit self) {
   claim @state().marks_only_roots_since(old @state())
 
   @turn += 1
-  if @phase is :idle { _ = @pause_to_start_marking() }
+  if @phase is not :idle { return }
+  _ = @pause_to_start_marking()
+
+  // The steps that answer a refusal have to find what's dropped between now and the first of them.
+  if @is_recovering { @is_cycle_due = true }
 }
 
 // Does about `budget` words of the collector's work, and returns how many it did. It goes over by
@@ -56,6 +60,8 @@ pub inline fn Heap.paced_step(edit self, limit: Size) -> Int {
 
 fn Heap.is_at_rest(self) -> Bool { @phase is :idle and not @is_cycle_due }
 
+fn Heap.is_waiting(self) -> Bool { @turn < @waits_until }
+
 spec fn Heap.largest_overrun(self) -> Int { max(2 * @pages.words_each, @roots.words.size) }
 
 fn Heap.work_for(edit self, budget: Size) -> Int {
@@ -83,7 +89,13 @@ fn Heap.work_for(edit self, budget: Size) -> Int {
     }
 
     piece = match @phase {
-      :idle => if @is_cycle_due { @pause_to_start_marking() } else { break }
+      :idle if not @is_cycle_due => break
+      // A step that only waits counts as a word, since the collector isn't at rest.
+      :idle if @is_waiting() => return max(work, 1)
+      :idle => {
+        if @waits_until > 0 { @patience *= 2 }
+        @pause_to_start_marking()
+      }
       :marking => @scan_next_object()
       :releasing => @release_next_table()
       :selecting => @select_next_page()
@@ -104,13 +116,15 @@ fn Heap.work_for(edit self, budget: Size) -> Int {
 pub fn Heap.collect(edit self) {
   claim @is_tidied_from(old self) and @phase is :idle
 
-  follows_refusal = @is_recovering
+  // Otherwise the collector could come to rest here, and forget a refusal.
+  @is_cycle_due = true
+  spec due = self
   @finish_cycle()
   loop {
-    invariant identical(self, old self) or @is_tidied_from(old self)
+    invariant identical(self, due) or @is_tidied_from(old self)
+    invariant @phase is :idle
 
-    @start_cycle()
-    if follows_refusal { @want_free_pages(@pages.count) }
+    _ = @pause_to_start_marking()
     @finish_cycle()
     if not @has_pages_waiting() { return }
   }
@@ -171,6 +185,7 @@ fn Heap.pause_to_start_marking(edit self) -> Int {
 
   @phase = :marking
   @is_cycle_due = false
+  @waits_until = 0
   @largest_refused = 0
   @scanned_words = 0
   @set_good_color(if @totals.cycles % 2 == 0 { :marked_even } else { :marked_odd })
@@ -438,6 +453,10 @@ fn Heap.end_cycle(edit self) {
     @is_recovering = false
     @spare_a_page_if_half_live()
     if @largest_refused > 0 { @wait_if_on_last_page() }
+    if not @is_cycle_due {
+      @thorough_for_pages = 0
+      @patience = 1
+    }
   }
 
   @phase = :idle
@@ -461,6 +480,9 @@ fn Heap.has_pages_waiting(self) -> Bool { @is_short_of_room or @has_fuller_pages
 
 // A cycle closes the pages that are being filled. With no other to open, that gets the next
 // allocation refused, which makes another cycle due. So dispatchers first use up the last page.
+//
+// If they make nothing, the cycle has to run after all, to find what was dropped since this one
+// began. They may just be slow to ask, so each wait that runs out makes the next twice as long.
 fn Heap.wait_if_on_last_page(edit self) {
   proved require not @is_recovering
 
@@ -468,6 +490,6 @@ fn Heap.wait_if_on_last_page(edit self) {
   if available > 1 { return }
   @due_at_free_pages = 0
   if available == 1 or @largest_refused <= max(@new_objects.room(), @survivors.room()) {
-    @is_cycle_due = false
+    @waits_until = @turn + @patience
   }
 }

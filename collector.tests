@@ -149,11 +149,14 @@ fn Heap.duplicate(self) -> Heap {
     reserve: @reserve,
     due_at_free_pages: @due_at_free_pages,
     is_cycle_due: @is_cycle_due,
+    waits_until: @waits_until,
+    patience: @patience,
     pacer: @pacer,
     is_short_of_room: @is_short_of_room,
     has_fuller_pages_waiting: @has_fuller_pages_waiting,
     pages_wanted: @pages_wanted,
     is_recovering: @is_recovering,
+    thorough_for_pages: @thorough_for_pages,
     largest_refused: @largest_refused,
     refusals: @refusals,
     marks: @marks,

@@ -112,6 +112,10 @@ pub unique type Heap {
   // The next cycle is due once half of the pages that the last one left free have been taken.
   due_at_free_pages: Int,
   is_cycle_due: Bool = false,
+  // A cycle that's due doesn't start before this turn. `patience` is how long the next wait will
+  // be.
+  waits_until: Int = 0,
+  patience: Int = 1,
   pacer: Pacer = Pacer(),
   // Whether the latest selection passed over a sparse page, for lack of room for its objects.
   is_short_of_room: Bool = false,
@@ -121,6 +125,10 @@ pub unique type Heap {
   pages_wanted: Int = 0,
   // This lasts from a refused allocation until the collector can do without the pages kept back.
   is_recovering: Bool = false,
+  // From a refusal until the collector is at rest, cycles empty every page that's worth it. A busy
+  // heap might never let it rest, so that also ends once dispatchers have taken this many more
+  // pages.
+  thorough_for_pages: Size = 0,
   // The size of the largest object that's been refused since this cycle began.
   largest_refused: Size = 0,
   refusals: Int = 0,
@@ -157,6 +165,7 @@ pub unique type Heap {
   claim least_reserve <= @reserve <= full_reserve(@pages.count)
   // A heap only recovers after a refusal, and never once the collector has gone quiet.
   claim if @is_recovering { @is_cycle_due or @phase is not :idle }
+  claim if @is_recovering { @waits_until == 0 }
   claim every pub method except [allocate, allocate_copy] {
     if @is_recovering { old @is_recovering }
   }
@@ -229,7 +238,11 @@ pub fn Heap.allocate(edit self, references: Size, values: Size) -> Ref fails All
   size = 1 + references + values
   if size > @pages.words_each { fail :larger_than_a_page }
   address = @carve_new(size) else @find_room(size)
-  if not @is_at_rest() { @pacer.count_allocation(size) }
+  if not @is_at_rest() {
+    @pacer.count_allocation(size)
+    if @is_waiting() { @is_cycle_due = false }
+  }
+
   spec before = @state()
   @words[address] = header.pack(references, size)
   @words[address + 1..address + size].fill(0)
@@ -295,7 +308,9 @@ fn Heap.find_room(edit self, size: Size) -> Int fails AllocationError {
     is_kept_back = @is_recovering and (@phase is :selecting or @has_fuller_pages_waiting)
     if not is_kept_back and @carve_beside_survivors(size) is some(address) { return address }
     @is_cycle_due = true
+    @waits_until = 0
     @is_recovering = true
+    @thorough_for_pages = @pages.count
     @largest_refused = max(@largest_refused, size)
     @refusals += 1
     fail :out_of_memory
@@ -304,6 +319,7 @@ fn Heap.find_room(edit self, size: Size) -> Int fails AllocationError {
   spec before = @state()
   @new_objects = @pages.open()
   proof if before.is_consistent() { opening_a_page(before, @state(), @new_objects) }
+  if @thorough_for_pages > 0 { @thorough_for_pages -= 1 }
   if @phase is :idle and @pages.free_count() <= @due_at_free_pages { @is_cycle_due = true }
   @carve_new(size) else panic("an object fits in an empty page")
 }

@@ -20,7 +20,9 @@ data Route { start: Int, jump: Jump = Jump {} }
 data Cut { address: Int, words: Int = 0, objects: Int = 0 }
 
 fn Heap.begin_selecting(edit self) {
-  if @pages.free_count() - @reserve <= @pages.count / short_share {
+  if @thorough_for_pages > 0 {
+    @want_free_pages(@pages.count)
+  } else if @is_room_short() or @pages.free_count() - @reserve <= @pages.count / short_share {
     @want_free_pages(@reserve + @pages.count.ceil_div(wanted_share))
   }
 
@@ -35,7 +37,7 @@ fn Heap.begin_selecting(edit self) {
 
 // Room is never short in a heap of two pages, since half of them are free even when it's full.
 fn Heap.want_free_pages(edit self, count: Int) {
-  if @pages.count > 2 * least_reserve { @pages_wanted = max(@pages_wanted, count) }
+  if @pages.count > 2 * least_reserve { @pages_wanted = count }
 }
 
 fn Heap.is_room_short(self) -> Bool { @pages_wanted > 0 }

@@ -38,6 +38,11 @@ pub unique type Heap {
   pages_spared: Int = 0,
   due_at_free_pages: Int,
   is_cycle_due: Bool = false,
+  // The turn in which the last wait began, until a refusal or a cycle ends it.
+  waiting_since: Int? = none,
+  waits_run_out: Int = 0,
+  // Counted from the last refusal, until the collector is at rest.
+  pages_taken: Int? = none,
   unpaced_words: Int = 0,
   work_wanted: Int = 0,
   cycle_work: Int = 0,
@@ -92,6 +97,7 @@ pub fn Heap.allocate(edit self, references: Size, values: Size) -> Ref fails All
   if size > @pages.words_each { fail :larger_than_a_page }
   address = @new_objects.carve(size) else @find_room(size)
   if @is_cycle_due or @phase is not :idle { @unpaced_words += size }
+  if @is_waiting() { @is_cycle_due = false }
   @words[address] = header.pack(references, size)
   @words[address + 1..address + size].fill(0)
   Ref { address, turn: @turn }
@@ -127,12 +133,15 @@ fn Heap.find_room(edit self, size: Size) -> Int fails AllocationError {
     if may_join_survivors and @survivors.carve(size) is some(address) { return address }
     @is_cycle_due = true
     @is_recovering = true
+    @waiting_since = none
+    @pages_taken = 0
     @largest_refused = max(@largest_refused, size)
     @refusals += 1
     fail :out_of_memory
   }
 
   @new_objects = @pages.open()
+  @pages_taken = @pages_taken.map(taken => taken + 1)
   if @phase is :idle and @pages.free_count() <= @due_at_free_pages { @is_cycle_due = true }
   @new_objects.carve(size) else panic("an object fits in an empty page")
 }
@@ -211,13 +220,29 @@ fn Heap.word_for(self, target: Ref?) -> Int {
 
 pub fn Heap.start_cycle(edit self) {
   @turn += 1
-  if @phase is :idle { _ = @pause_to_start_marking() }
+  if @phase is :idle {
+    _ = @pause_to_start_marking()
+    @is_cycle_due = @is_recovering
+  }
+}
+
+fn Heap.is_waiting(self) -> Bool {
+  @waiting_since is some(turn) and @turn - turn < 1 << @waits_run_out
 }
 
 pub fn Heap.step(edit self, budget: Size) -> Int {
   @turn += 1
+  @work_for(budget)
+}
+
+fn Heap.work_for(edit self, budget: Size) -> Int {
   var work = 0
   while work < budget {
+    if @is_cycle_due and @waiting_since is not none {
+      if @is_waiting() { return max(work, 1) }
+      @waits_run_out += 1
+    }
+
     piece = match @phase {
       :idle => if @is_cycle_due { @pause_to_start_marking() } else { break }
       :marking => @scan_next_object()
@@ -242,16 +267,15 @@ pub fn Heap.paced_step(edit self, limit: Size) -> Int {
   @work_wanted = min(@work_wanted, 1 << 56)
   @unpaced_words = 0
   var work = @step(min(limit, max(@work_wanted - @cycle_work, 1)))
-  if @pages_to_allocate() == 0 { work += @step(max(limit - work, 0)) }
+  if @pages_to_allocate() == 0 { work += @work_for(max(limit - work, 0)) }
   work
 }
 
 pub fn Heap.collect(edit self) {
-  wants_every_page = @is_recovering and @pages.count > 2
+  @is_cycle_due = true
   @finish_cycle()
-  if wants_every_page { @pages_wanted = @pages.count }
   loop {
-    @start_cycle()
+    _ = @pause_to_start_marking()
     @finish_cycle()
     if not @is_short_of_room and not @has_fuller_pages_waiting { return }
   }
@@ -286,6 +310,7 @@ fn Heap.forwarded(self, word: Int) -> Int? {
 fn Heap.pause_to_start_marking(edit self) -> Int {
   @phase = :marking
   @is_cycle_due = false
+  @waiting_since = none
   @largest_refused = 0
   @good_color = if @totals.cycles % 2 == 0 { :marked_even } else { :marked_odd }
 
@@ -341,8 +366,10 @@ fn Heap.release_next_table(edit self) -> Int {
   @survivor_pages = 0
   @is_short_of_room = false
   @has_fuller_pages_waiting = false
-  if @pages.count > 2 and 8 * (@pages.free_count() - @reserve()) <= @pages.count {
-    @pages_wanted = max(@pages_wanted, @reserve() + (@pages.count + 3) / 4)
+  is_short = @pages_wanted > 0 or 8 * (@pages.free_count() - @reserve()) <= @pages.count
+  if @pages.count > 2 and is_short { @pages_wanted = @reserve() + (@pages.count + 3) / 4 }
+  if @pages.count > 2 and @pages_taken is some(taken) and taken < @pages.count {
+    @pages_wanted = @pages.count
   }
 
   @decided.clear()
@@ -378,10 +405,15 @@ fn Heap.end_cycle(edit self) {
   @pages_wanted = 0
   is_half_live = 2 * @live_words <= (@pages.count - 2) * @pages.words_each
   while is_half_live and @pages_to_allocate() == 0 and @reserve() > 1 { @pages_spared += 1 }
+  if not @is_cycle_due {
+    @pages_taken = none
+    @waits_run_out = 0
+  }
+
   if @largest_refused == 0 or @pages_to_allocate() > 1 { return }
   @due_at_free_pages = 0
   fits = [@new_objects, @survivors].any(region => region.next + @largest_refused <= region.end)
-  if fits or @pages_to_allocate() == 1 { @is_cycle_due = false }
+  if fits or @pages_to_allocate() == 1 { @waiting_since = @turn }
 }
 
 fn Heap.select_next_page(edit self) -> Int {

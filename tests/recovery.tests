@@ -2,7 +2,7 @@
 
 import healheap { Heap, Root }
 import random
-import ./helpers { chain, reserve_of }
+import ./helpers { chain, reserve_of, step_until }
 
 const page_words = 512
 const shelf_size = 31
@@ -267,4 +267,53 @@ test "so does one that has been all live for a long time, while dispatchers kept
 
   heap.remove_root(chains[0])
   expect cycles_until_taken(edit heap, size: 4, is_paced: true) <= 10
+}
+
+type Gap = Int where 1 <= it <= 40
+
+// The only room is beside the incidents, and each cycle closes it until it's nearly over.
+test "dispatchers get the last of the room, however many steps there are between their calls" (
+  full_pages: FewPages,
+  gap: Gap,
+  budget: Budget,
+) {
+  var heap = Heap(full_pages + 2, page_words: 64), refusing_cycles = Set<Int>()
+  _ = chain(edit heap, 8 * full_pages + 2)
+  for _ in 0..200 {
+    {
+      _ = heap.allocate(0, 3)
+      refusing_cycles.clear()
+    } catch _ {
+      _ = refusing_cycles.add(heap.report().totals.cycles)
+    }
+
+    expect refusing_cycles.size <= 2 + gap.bit_width()
+    for _ in 0..gap { _ = heap.step(budget) }
+  }
+}
+
+test "a wait that's cut short doesn't make the next one longer" {
+  var heap = Heap(2, page_words: 64)
+  _ = chain(edit heap, 2)
+  for _ in 0..100 {
+    heap.start_cycle()
+    expect heap.allocate(0, 3) fails :out_of_memory
+    step_until(edit heap, :idle)
+  }
+
+  expect heap.step(1000) > 0 and heap.step(1000) == 0
+}
+
+// Pages grow fit to empty faster than these steps empty them.
+test "a busy heap goes back to resting between cycles, some time after a surge" {
+  var center = Center(seed: 1, page_count: 120, percent_live: 45, incident_size: 8)
+  center.surge()
+  _ = center.refusals_in(cycles: 40)
+  var rests = 0
+  for _ in 0..10_000 {
+    expect center.replace_incident()
+    rests += Int(center.heap.step(8 * 8) == 0)
+  }
+
+  expect rests > 2000
 }
