@@ -163,9 +163,11 @@ pub unique type Heap {
   claim @marks.size * bitmap.block_size == @words.size
   claim @forwarding.page_count() == @pages.count and @forwarding.words_each() == @pages.words_each
   claim least_reserve <= @reserve <= full_reserve(@pages.count)
-  // A heap only recovers after a refusal, and never once the collector has gone quiet.
+  claim @turn >= 0
+  // A heap only recovers after a refusal, and never once the collector has gone quiet or is
+  // waiting.
   claim if @is_recovering { @is_cycle_due or @phase is not :idle }
-  claim if @is_recovering { @waits_until == 0 }
+  claim if @is_recovering { @waits_until <= @turn }
   claim every pub method except [allocate, allocate_copy] {
     if @is_recovering { old @is_recovering }
   }
@@ -219,30 +221,20 @@ pub fn Heap.allocate(edit self, references: Size, values: Size) -> Ref fails All
   // one, or one in 32 of a large heap's, unless the collector is still at work on an earlier
   // refusal.
   spec is_too_large = 1 + references + values > old @pages.words_each
-  spec count = old @pages.count
-  spec kept_back = if old @is_recovering {
-    count / 8
-  } else if count >= 128 {
-    count / 32
-  } else {
-    1
-  }
-
+  spec reserve = if old @pages.count >= 128 { old @pages.count / 32 } else { 1 }
   claim (fails :larger_than_a_page) == is_too_large
   claim @is_recovering == (old @is_recovering or (fails :out_of_memory))
   claim @refusals == old @refusals + Int(fails :out_of_memory)
   claim if fails :out_of_memory {
-    @is_cycle_due and old @pages.free_count() <= max(1, kept_back)
+    @is_cycle_due
+      and old @pages.free_count()
+        <= max(reserve, if old @is_recovering { @pages.count / 8 } else { 0 })
   }
 
   size = 1 + references + values
   if size > @pages.words_each { fail :larger_than_a_page }
   address = @carve_new(size) else @find_room(size)
-  if not @is_at_rest() {
-    @pacer.count_allocation(size)
-    if @is_waiting() { @is_cycle_due = false }
-  }
-
+  if not @is_at_rest() { @count_allocation(size) }
   spec before = @state()
   @words[address] = header.pack(references, size)
   @words[address + 1..address + size].fill(0)
@@ -322,6 +314,15 @@ fn Heap.find_room(edit self, size: Size) -> Int fails AllocationError {
   if @thorough_for_pages > 0 { @thorough_for_pages -= 1 }
   if @phase is :idle and @pages.free_count() <= @due_at_free_pages { @is_cycle_due = true }
   @carve_new(size) else panic("an object fits in an empty page")
+}
+
+inline fn Heap.count_allocation(edit self, size: Size) {
+  claim @state() == old @state()
+
+  @pacer.count_allocation(size)
+
+  // Dispatchers are using the last of the room, so the next cycle can wait until they've run out.
+  if @is_waiting() { @is_cycle_due = false }
 }
 
 // The free pages that dispatchers may take.
