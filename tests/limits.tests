@@ -60,3 +60,18 @@ test "the advised limit keeps up with records of 200 to 256 words" {
   var center = Center.at_capacity(1, page_count, 4096, sizes: (200, 256), has_references: false)
   expect center.refusals_in(operations: 100_000) <= most_refused
 }
+
+type EnoughPages = Int where 32 <= it <= 160
+type SmallSize = Int where 2 <= it <= 16
+
+test "it keeps up with any small records, in a heap that isn't too small" (
+  seed: Int,
+  page_count: EnoughPages,
+  sizes: (SmallSize, SmallSize),
+  has_references: Bool,
+) {
+  set_time_limit(120s)
+  in_order = (min(sizes.0, sizes.1), max(sizes.0, sizes.1))
+  var center = Center.at_capacity(seed, page_count, 256, sizes: in_order, has_references)
+  expect center.refusals_in(operations: 2000) <= 2
+}
