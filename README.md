@@ -61,7 +61,7 @@ demo/main.stet has three dispatchers, and prints each phase of the collector. Bu
   can still count as a repair.
 - **A paced step saves you guessing a budget.** It does little when there's room to spare, more as
   room runs out, and all of its limit when there's no page left to allocate. What a limit cuts short
-  is made up by the next steps. Both kinds can be mixed on one heap.
+  is made up by the next steps. Both kinds can be mixed on one heap. See "Choosing a limit".
 - **Watch `live_words` and `refusals`.** The first is the size, with headers, of what the latest
   finished cycle's marking reached. It's 0 until a cycle has finished, and leaves out what was made
   during that cycle, copies included, so it's exact after a `collect`. The second counts each
@@ -95,10 +95,23 @@ emptying. After a refusal, neither steps nor `collect` stop at a quarter, unless
 heap's worth of pages before they've finished. A heap that has always had half of its pages free
 never moves a page that's over half live.
 
-A fuller heap costs more work, as the days below show. It's best not to let it run out. From one
-free page, a `collect` of 256 MiB that's three quarters live took 30 cycles, and 2 s with records of
-16 words. And near its capacity, a heap of under about 30 pages can still refuse a few records in a
-hundred between paced steps, since each cycle closes the page that was being filled.
+A fuller heap costs more work, as the days below show. It's best not to let it run out.
+
+## Choosing a limit
+**Take a paced step after each operation, with a limit of 150 for each word that an operation
+allocates.** That's 38,400 for a record of 256 words. If operations differ, go by their average. A
+step only uses as much of its limit as it needs, so a higher one costs nothing while there's room.
+
+With that limit, a heap at its capacity refuses at most one record in a thousand. The rule stops
+holding:
+- **In a heap of under 48 pages,** since each cycle closes the page that was being filled, and takes
+  some of the few that are free. At its capacity, one of 32 or more refuses up to one record in a
+  hundred. A smaller one, such as of 8 pages, can refuse up to 5 in a hundred records of 200 to 256
+  words, and up to 30 in a hundred of 2 or 3 words. Give it more pages, even if they're smaller.
+- **Beyond the capacity, or with objects that aren't small,** where no limit may be enough.
+- **For an operation that needs more than the pages left to allocate,** since no step runs during
+  it. If one is refused, drop what it made, step until the steps rest, and try it again.
+- **While a heap that has run out is recovering.**
 
 ## How a cycle goes
 1. **Marking.** A pause changes the good color and marks from the roots. Steps and loads mark the
@@ -217,6 +230,7 @@ Where the proofs stop:
 - **The promises in "Sizing a heap",** when room counts as short, and which pages are emptied.
   tests/capacity.tests tries them on drawn heaps, up to their capacity and beyond.
 - **That paced steps keep ahead,** and do little when there's room. test/paced.sh runs the two days.
+  tests/limits.tests tries the rule for a limit, with records that are replaced at random.
 - **That a copy counts like a new object** toward when a cycle is due and toward the pace.
 - **That garbage comes back,** that an emptied page can be reused at once, that tables do go, and
   that cycles start when they're due and end. That includes a full heap's recovery while dispatchers

@@ -4,7 +4,7 @@ import healheap { Heap, Root }
 import random
 import ./helpers { at_root }
 
-fn advised_limit(_words_allocated: Int) -> Int { 1000 }
+fn advised_limit(words_allocated: Int) -> Int { 150 * words_allocated }
 
 const shelf_size = 15
 
@@ -73,5 +73,14 @@ test "it keeps up with any small records, in a heap that isn't too small" (
   set_time_limit(120s)
   in_order = (min(sizes.0, sizes.1), max(sizes.0, sizes.1))
   var center = Center.at_capacity(seed, page_count, 256, sizes: in_order, has_references)
-  expect center.refusals_in(operations: 2000) <= 2
+  expect center.refusals_in(operations: 2000) <= if page_count >= 48 { 2 } else { 20 }
+}
+
+test "in a smaller heap, it refuses no more than the README says" {
+  set_time_limit(120s)
+  page_count = each(4, 8, 10, 12, 16, 24)
+  (sizes, most_in_100) = each(((200, 256), 5), ((2, 3), 30))
+  var center = Center.at_capacity(1, page_count, 4096, sizes, has_references: true)
+  operations = 5 * page_count * 4096 / sizes.1
+  expect 100 * center.refusals_in(operations) <= most_in_100 * operations
 }
