@@ -26,7 +26,8 @@ None.
 12. A refused copy changes no record.
 13. No step stops the program, whatever the heap's size or the limit, and however far behind the
     collector is.
-14. A heap that has run out doesn't take more cycles to recover because it's larger.
+14. A heap that has run out doesn't take more cycles to recover because it's larger, and recovery
+    loses no record or write.
 
 ## Other rules
 - A forwarding table goes after the next cycle's marking, even if loads repaired its last stale
@@ -51,7 +52,7 @@ None.
   record that's made during the wait puts the cycle off until another refusal.
 - That wait lasts until the next step, and twice as many steps each time that one runs out, until a
   cycle leaves none due. A step that only waits returns more than 0.
-- A cycle that `start_cycle` begins while an eighth of the pages are kept back is followed by another.
+- If `start_cycle` begins a cycle while an eighth of the pages are kept back, another follows it.
 - A cycle takes at most half of the free pages, rounded up, for the objects that it moves. While an
   eighth are kept back, fuller pages' objects may take the rest.
 - A page that's more than half live is only moved when room is short, and never in a heap that has

@@ -68,9 +68,10 @@ demo/main.stet has three dispatchers, and prints each phase of the collector. Bu
   `:out_of_memory`.
 - **Some pages are kept back,** since the collector needs free ones to move objects to. That's one
   page, or one in 32 if the heap has 128 or more. So an allocation can be refused while the report
-  shows some free.
+  shows some free. A heap that's half live gives up one of them when a cycle can win no other.
 - **A heap that has run out takes some cycles to recover,** but no more for being large. Until then
-  it keeps back up to an eighth of the pages. Loads and writes go on as usual.
+  it keeps back up to an eighth of the pages. Loads and writes go on as usual. "Sizing a heap" has
+  the times.
 - **Threads share a heap behind a lock,** one operation at a time, as in tests/dispatchers.tests.
 
 ## Sizing a heap
@@ -95,7 +96,18 @@ emptying. After a refusal, neither steps nor `collect` stop at a quarter, unless
 heap's worth of pages before they've finished. A heap that has always had half of its pages free
 never moves a page that's over half live.
 
-A fuller heap costs more work, as the days below show. It's best not to let it run out.
+A fuller heap costs more work, as the days below show. It's best not to let it run out. These are
+the times that a heap of 256 MiB took to recover, with 79% of its records kept in 1,000 scattered
+chains. The steps are paced ones with a limit of 1,000, and nothing else runs between them.
+
+| To recover by | Cycles | Records of 16 words | Records of 2 words |
+|-|-:|-:|-:|
+| Steps, until a record is taken | 5 | 3 s, and 42,000 steps | 21 s, and 179,000 steps |
+| Steps, until they rest | 11 | 5 s | 39 s |
+| One `collect` | 11 | 5 s | 37 s |
+
+Each cycle marks every live record, so the time grows with their number, though the cycles don't.
+Build bench/recovery.stet like the demo, and give it `ask`, `rest` or `collect`, and `8192 16 79`.
 
 ## Choosing a limit
 **Take a paced step after each operation, with a limit of 150 for each word that an operation
@@ -141,8 +153,8 @@ anything, and the second is run by `--paced 3000000 60000 2048`:
 
 | Incidents | Heap | Live | Work for each operation | Mean step with work |
 |-:|-:|-:|-:|-:|
-| 100,000 | 256 MiB | 32% | 3 words | 18 words |
-| 60,000 | 64 MiB | 79% | 87 words | 181 words |
+| 100,000 | 256 MiB | 32% | 3 words | 20 words |
+| 60,000 | 64 MiB | 79% | 92 words | 219 words |
 
 The second also kept up with a budget of 100, but not with one of 48.
 
@@ -205,7 +217,7 @@ The rest of proofs/ has the lemmas. None of that is in the built code.
 - **A step does little more work than its budget or limit.** The count that it returns is over by at
   most the words in two pages, or by the number of roots if that's larger.
 - **A paced step returns 0** just when its limit is 0, or no cycle is under way or due.
-- **Working out the pace never panics,** however long the collector has been behind.
+- **The pacer's sum for a step's budget never panics,** however long the collector has been behind.
 - **The trails and the scout never panic,** and all of the above holds whatever is in them. They can
   only read the heap, and their methods return nothing for it to act on.
 - **An allocation is only refused** if it's larger than a page, or if no page is free but those that
@@ -216,7 +228,7 @@ The rest of proofs/ has the lemmas. None of that is in the built code.
 Where the proofs stop:
 - They take it that each `Ref` and `Root` is used with the heap that it came from, which nothing
   checks. So `allocate_copy` can't copy from one heap to another, and may copy the wrong object.
-- Apart from loads, the pace, the trails and the scout, they're about calls that return. They don't
+- Apart from loads, that sum, the trails and the scout, they're about calls that return. They don't
   say that the rest of a step or the other calls can't panic, or that a cycle ends.
 - They say what a call changes, and not how long it takes.
 - They're about one call at a time, so threads need their lock.
