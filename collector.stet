@@ -116,7 +116,7 @@ fn Heap.work_for(edit self, budget: Size) -> Int {
 pub fn Heap.collect(edit self) {
   claim @is_tidied_from(old self) and @phase is :idle
 
-  // Otherwise the collector could come to rest here, and forget a refusal.
+  // The cycle under way mustn't bring the collector to rest, which would forget a refusal.
   @is_cycle_due = true
   spec due = self
   @finish_cycle()

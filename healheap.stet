@@ -112,9 +112,9 @@ pub unique type Heap {
   // The next cycle is due once half of the pages that the last one left free have been taken.
   due_at_free_pages: Int,
   is_cycle_due: Bool = false,
-  // A cycle that's due doesn't start before this turn. `patience` is how long the next wait will
-  // be.
+  // A cycle that's due doesn't start before this turn. See `wait_if_on_last_page`.
   waits_until: Int = 0,
+  // How many turns the next such wait will last.
   patience: Int = 1,
   pacer: Pacer = Pacer(),
   // Whether the latest selection passed over a sparse page, for lack of room for its objects.
@@ -126,8 +126,7 @@ pub unique type Heap {
   // This lasts from a refused allocation until the collector can do without the pages kept back.
   is_recovering: Bool = false,
   // From a refusal until the collector is at rest, cycles empty every page that's worth it. A busy
-  // heap might never let it rest, so that also ends once dispatchers have taken this many more
-  // pages.
+  // heap might never rest, so that also ends once dispatchers have taken this many more pages.
   thorough_for_pages: Size = 0,
   // The size of the largest object that's been refused since this cycle began.
   largest_refused: Size = 0,
@@ -164,8 +163,7 @@ pub unique type Heap {
   claim @forwarding.page_count() == @pages.count and @forwarding.words_each() == @pages.words_each
   claim least_reserve <= @reserve <= full_reserve(@pages.count)
   claim @turn >= 0
-  // A heap only recovers after a refusal, and never once the collector has gone quiet or is
-  // waiting.
+  // A heap only recovers after a refusal, and never while the collector is quiet or waiting.
   claim if @is_recovering { @is_cycle_due or @phase is not :idle }
   claim if @is_recovering { @waits_until <= @turn }
   claim every pub method except [allocate, allocate_copy] {
@@ -218,8 +216,7 @@ pub fn Heap.allocate(edit self, references: Size, values: Size) -> Ref fails All
   claim if (old self).is_sound() and succeeds { @holds(result, old @model.objects.size) }
 
   // It's only refused if it's too large, or if no page is free but those that are kept back. That's
-  // one, or one in 32 of a large heap's, unless the collector is still at work on an earlier
-  // refusal.
+  // one, or one in 32 of a large heap's, unless the collector is still at work on a refusal.
   spec is_too_large = 1 + references + values > old @pages.words_each
   spec reserve = if old @pages.count >= 128 { old @pages.count / 32 } else { 1 }
   claim (fails :larger_than_a_page) == is_too_large
