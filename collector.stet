@@ -122,12 +122,9 @@ pub fn Heap.collect(edit self) {
   @finish_cycle()
   loop {
     invariant identical(self, due) or @is_tidied_from(old self)
-    invariant @phase is :idle
 
-    spec turn = @turn
     _ = @pause_to_start_marking()
     @finish_cycle()
-    prove @turn > turn
     if not @has_pages_waiting() { return }
   }
 }

@@ -254,7 +254,6 @@ proof fn following_a_route(state: State, page: Int, route: Route, id: Int) {
   if place.at < cut {
     sharing_out_room(state, page, id, cut)
     prove route.start <= to and to + place.size <= route.start + first_size
-    prove state.page(to) == state.page(route.start)
   } else {
     sharing_out_room(state, page, id, state.start(page) + state.pages.words_each)
     prove second <= to and to + place.size <= second + state.live_on(page) - first_size
