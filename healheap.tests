@@ -79,11 +79,16 @@ test "a field past an object's end is refused" {
 }
 
 test "a removed root isn't mistaken for the one that takes its slot" {
+  call = each("load_root", "store_root", "remove_root")
   expect panics((edit heap, object) => {
     removed = heap.add_root(object)
     heap.remove_root(removed)
     _ = heap.add_root(object)
-    _ = heap.load_root(removed)
+    match call {
+      "load_root" => _ = heap.load_root(removed)
+      "store_root" => heap.store_root(removed, object)
+      else => heap.remove_root(removed)
+    }
   })
 }
 
@@ -100,6 +105,20 @@ test "a Ref that's kept across a call of the collector is refused" {
 
     if is_target { _ = heap.add_root(object) } else { heap.set_value(object, 0, 5) }
   })
+}
+
+test "start_cycle only expires the Refs, if a cycle is under way" {
+  var heap = Heap(8, page_words: 64)
+  root = heap.add_root(heap.allocate(0, 1))
+  heap.start_cycle()
+  first = heap.load_root(root) else panic("the root has a record")
+  before = heap.report()
+  heap.start_cycle()
+  expect heap.report() == before
+  expect heap.load_root(root) is some(second) and second != first and heap.value(second, 0) == 0
+
+  sim.allow_panics(1)
+  expect tasks.isolated(() => heap.value(first, 0)) fails _
 }
 
 test "an expired Ref can't be copied, even when there's no room for the copy" {

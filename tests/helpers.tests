@@ -86,3 +86,6 @@ pub fn fill_with_records(edit heap: Heap, keep: Int, of: Int) -> List<Kept> {
 pub fn have_their_numbers(edit heap: Heap, records: [Kept]) -> Bool {
   records.all(kept => heap.value(at_root(edit heap, kept.root), 0) == kept.number)
 }
+
+// Fills a page of 64 words.
+pub fn page_record(edit heap: Heap) -> Ref { heap.allocate(references: 0, values: 63) }

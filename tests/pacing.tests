@@ -1,7 +1,7 @@
 import healheap { Heap }
 import random
 import sim
-import ./helpers { chain, fill_with_garbage, incident, numbers, step_until }
+import ./helpers { chain, fill_with_garbage, incident, numbers, page_record, step_until }
 
 test "a step starts a cycle once half of the free pages are gone, and not before" {
   var heap = Heap(8, page_words: 64)
@@ -23,6 +23,22 @@ test "the next cycle is due at half of the pages that the last one left free" {
   }
 
   expect heap.report().free_pages == 4 and heap.step(1) > 0
+}
+
+test "in a large heap with few pages free, it's due at half of those that can be allocated" {
+  var heap = Heap(320, page_words: 64)
+  for _ in 0..269 { _ = heap.add_root(page_record(edit heap)) }
+  heap.collect()
+  expect heap.report().free_pages == 51
+  for _ in 0..20 {
+    _ = page_record(edit heap)
+    expect heap.step(1) == 0
+  }
+
+  _ = page_record(edit heap)
+  expect heap.step(1) > 0 and heap.report().phase == :marking
+  for _ in 21..41 { expect page_record(edit heap) succeeds }
+  expect page_record(edit heap) fails :out_of_memory
 }
 
 test "steps alone get a full heap going again, and then go quiet" {

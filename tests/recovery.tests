@@ -2,7 +2,7 @@
 
 import healheap { Heap, Root }
 import random
-import ./helpers { chain, reserve_of, step_until }
+import ./helpers { chain, page_record, reserve_of, step_until }
 
 const page_words = 512
 const shelf_size = 31
@@ -316,4 +316,29 @@ test "a busy heap goes back to resting between cycles, some time after a surge" 
   }
 
   expect rests > 2000
+}
+
+test "one cycle answers a refusal, and one that start_cycle begins doesn't count as that" {
+  (starts_cycle, cycles) = each((false, 1), (true, 2))
+  var heap = Heap(8, page_words: 64)
+  for _ in 0..7 { _ = page_record(edit heap) }
+  expect page_record(edit heap) fails :out_of_memory
+
+  if starts_cycle { heap.start_cycle() }
+  while heap.step(1000) > 0 {}
+  expect heap.report().totals.cycles == cycles and heap.report().free_pages == 8
+}
+
+test "a heap that has run out keeps back an eighth of its pages, and no more" {
+  var heap = Heap(80, page_words: 64)
+  loop {
+    _ = page_record(edit heap) catch _ { break }
+  }
+
+  while heap.report().free_pages < 10 { _ = heap.step(1) }
+  expect page_record(edit heap) fails :out_of_memory
+
+  _ = heap.step(1)
+  expect heap.report().free_pages == 11
+  expect page_record(edit heap) succeeds
 }

@@ -116,6 +116,22 @@ test "tables are held until the next marking has repaired the references that no
   expect numbers(edit heap, root) == [1, 2, 3, 4] and heap.report().totals.repairs == 0
 }
 
+test "a quiet heap keeps its tables until another cycle, even once loads have repaired everything" {
+  var heap = Heap(16, page_words: 64)
+  roots = List.filled_by(4, _ => chain(edit heap, 1, gap: 56))
+  heap.collect()
+  for root in roots { _ = heap.load_root(root) }
+  report = heap.report()
+  expect report.totals.repairs == 4 and report.totals.forwarded_by_loads == 4
+  expect report.tables_held == 4
+
+  for _ in 0..100 { expect heap.step(1000) == 0 and heap.paced_step(1000) == 0 }
+  expect heap.report().tables_held == 4
+
+  heap.collect()
+  expect heap.report().tables_held == 0
+}
+
 test "a heap that's been packed moves nothing more, and lets go of its tables" {
   var heap = Heap(12, page_words: 64)
   root = chain(edit heap, 10, gap: 24)
