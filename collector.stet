@@ -10,8 +10,8 @@ part of healheap
 // How many of a wide object's references are traced together.
 const batch_size = 128
 
-// Paced steps try to fit a cycle into one part in this many of the spare room. It has to win back
-// at least that much, and one that empties fuller pages wins less.
+// Paced steps try to fit a cycle into one part in this many of the room that's left. It has to
+// win back at least that much, and one that empties fuller pages wins less.
 const usual_pace_share = 8
 const short_pace_share = 16
 
@@ -51,11 +51,11 @@ pub inline fn Heap.paced_step(edit self, limit: Size) -> Int {
   @turn += 1
   if @is_at_rest() { return 0 }
   share = if @is_room_short() { short_pace_share } else { usual_pace_share }
-  budget = @pacer.next_budget(@spare_pages() * @pages.words_each, share)
+  budget = @pacer.next_budget(@pages_to_allocate() * @pages.words_each, share)
   work = @work_for(min(budget, limit))
 
-  // The next allocation could be refused. It may be this very step that took the last spare page.
-  if @spare_pages() == 0 and work < limit { work + @work_for(limit - work) } else { work }
+  // The next allocation could be refused. It may be this very step that took the last page for it.
+  if @pages_to_allocate() == 0 and work < limit { work + @work_for(limit - work) } else { work }
 }
 
 fn Heap.is_at_rest(self) -> Bool { @phase is :idle and not @is_cycle_due }
@@ -125,7 +125,7 @@ pub fn Heap.collect(edit self) {
 
     _ = @pause_to_start_marking()
     @finish_cycle()
-    if not @has_pages_waiting() { return }
+    if not @has_passed_over_pages() { return }
   }
 }
 
@@ -440,17 +440,17 @@ fn Heap.end_cycle(edit self) {
   @pacer.end_cycle()
   @reserve = full_reserve(@pages.count)
   @due_at_free_pages = @halfway_to_running_out()
-  if @pages.free_count() >= @pages_wanted { @has_fuller_pages_waiting = false }
-  if @has_pages_waiting() {
+  if @pages.free_count() >= @pages_wanted { @has_passed_over_fuller = false }
+  if @has_passed_over_pages() {
     @is_cycle_due = true
 
     // More pages may grow fit to empty in every cycle, so dispatchers can't wait for the last one.
     has_won_enough = @pages.free_count() >= max(@pages.count / recovery_share, least_reserve + 1)
-    if has_won_enough and not @is_short_of_room { @is_recovering = false }
+    if has_won_enough and not @has_passed_over_sparse { @is_recovering = false }
   } else {
     @pages_wanted = 0
     @is_recovering = false
-    @spare_a_page_if_half_live()
+    @give_up_a_page_if_half_live()
     if @largest_refused > 0 { @wait_if_on_last_page() }
     if not @is_cycle_due {
       @thorough_for_pages = 0
@@ -470,12 +470,12 @@ fn Heap.halfway_to_running_out(self) -> Int {
 
 // A heap that's half live is promised room for any object, though large ones may leave hardly a
 // page free. A fuller heap keeps its whole reserve, to recover with once its objects are dropped.
-fn Heap.spare_a_page_if_half_live(edit self) {
+fn Heap.give_up_a_page_if_half_live(edit self) {
   if @live_words > (@pages.count - 2) * @pages.words_each / 2 { return }
   @reserve = max(min(@reserve, @pages.free_count() - 1), least_reserve)
 }
 
-fn Heap.has_pages_waiting(self) -> Bool { @is_short_of_room or @has_fuller_pages_waiting }
+fn Heap.has_passed_over_pages(self) -> Bool { @has_passed_over_sparse or @has_passed_over_fuller }
 
 // A cycle closes the pages that are being filled. With no other to open, that gets the next
 // allocation refused, which makes another cycle due. So dispatchers first use up the last page.

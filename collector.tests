@@ -152,8 +152,8 @@ fn Heap.duplicate(self) -> Heap {
     waits_until: @waits_until,
     patience: @patience,
     pacer: @pacer,
-    is_short_of_room: @is_short_of_room,
-    has_fuller_pages_waiting: @has_fuller_pages_waiting,
+    has_passed_over_sparse: @has_passed_over_sparse,
+    has_passed_over_fuller: @has_passed_over_fuller,
     pages_wanted: @pages_wanted,
     is_recovering: @is_recovering,
     thorough_for_pages: @thorough_for_pages,

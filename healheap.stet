@@ -118,9 +118,9 @@ pub unique type Heap {
   patience: Int = 1,
   pacer: Pacer = Pacer(),
   // Whether the latest selection passed over a sparse page, for lack of room for its objects.
-  is_short_of_room: Bool = false,
+  has_passed_over_sparse: Bool = false,
   // Whether it passed over a fuller page for that reason.
-  has_fuller_pages_waiting: Bool = false,
+  has_passed_over_fuller: Bool = false,
   // While room is short, fuller pages are emptied until this many pages are free. Otherwise it's 0.
   pages_wanted: Int = 0,
   // This lasts from a refused allocation until the collector can do without the pages kept back.
@@ -237,7 +237,7 @@ pub fn Heap.allocate(edit self, references: Size, values: Size) -> Ref fails All
   @words[address + 1..address + size].fill(0)
   @model = proof_only(@model.with_blank(references, values))
   @places = proof_only(@places + [new_place(address, size, @phase)])
-  proof if before.is_consistent() and before.is_spare(address, size) {
+  proof if before.is_consistent() and before.is_vacant(address, size) {
     adding_an_object(before, @state(), address, references, values)
   }
 
@@ -290,11 +290,11 @@ pub fn Heap.allocate_copy(edit self, original: Ref) -> Ref fails AllocationError
 fn Heap.find_room(edit self, size: Size) -> Int fails AllocationError {
   proved require size > 0
   claim if (old self).is_sound() { @follows(old self) }
-  claim if (old self).is_sound() and succeeds { @state().is_spare(result, size) }
+  claim if (old self).is_sound() and succeeds { @state().is_vacant(result, size) }
 
-  if @spare_pages() == 0 {
+  if @pages_to_allocate() == 0 {
     // If selection lost the rest of its last page, it might win back no more than it took.
-    is_kept_back = @is_recovering and (@phase is :selecting or @has_fuller_pages_waiting)
+    is_kept_back = @is_recovering and (@phase is :selecting or @has_passed_over_fuller)
     if not is_kept_back and @carve_beside_survivors(size) is some(address) { return address }
     @is_cycle_due = true
     @waits_until = 0
@@ -323,7 +323,7 @@ inline fn Heap.count_allocation(edit self, size: Size) {
 }
 
 // The free pages that dispatchers may take.
-fn Heap.spare_pages(self) -> Size { max(@pages.free_count() - @pages_kept_back(), 0) }
+fn Heap.pages_to_allocate(self) -> Size { max(@pages.free_count() - @pages_kept_back(), 0) }
 
 fn Heap.pages_kept_back(self) -> Int {
   if @is_recovering { max(@pages.count / recovery_share, least_reserve) } else { @reserve }

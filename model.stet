@@ -266,7 +266,7 @@ spec fn State.is_taken(self, at: Int, size: Int) -> Bool {
 }
 
 // Room that has just been carved, and is nobody's yet.
-spec fn State.is_spare(self, at: Int, size: Int) -> Bool {
+spec fn State.is_vacant(self, at: Int, size: Int) -> Bool {
   @is_taken(at, size)
     and @is_settled(@page(at))
     and every id in 0..@places.size { @place(id).avoids(at, size) }

@@ -31,8 +31,8 @@ fn Heap.begin_selecting(edit self) {
   @is_last_pass = not @is_room_short()
   @next_page = 0
   @survivor_pages = 0
-  @is_short_of_room = false
-  @has_fuller_pages_waiting = false
+  @has_passed_over_sparse = false
+  @has_passed_over_fuller = false
 }
 
 // Room is never short in a heap of two pages, since half of them are free even when it's full.
@@ -70,7 +70,7 @@ fn Heap.select_next_page(edit self) -> Int {
 // So what room there is goes to those that win the most.
 fn Heap.begin_next_pass(edit self) -> Int {
   pages_to_be_free = @pages.free_count() + @forwarding.held.size
-  goes_further = pages_to_be_free < @pages_wanted and not @has_pages_waiting()
+  goes_further = pages_to_be_free < @pages_wanted and not @has_passed_over_pages()
   if goes_further { @pass_limit += @pages.words_each / 8 }
   @is_last_pass = not goes_further or @pass_limit == @fullest_to_empty()
   @next_page = 0
@@ -150,7 +150,7 @@ fn Heap.set_aside(edit self, page: Int, live_words: Size, edit work: Int) -> Rou
   is_sparse = live_words <= @pages.words_each / 2
   if not @may_take_page(is_sparse) {
     // The pages that this cycle frees will let the next one take more.
-    if is_sparse { @is_short_of_room = true } else { @has_fuller_pages_waiting = true }
+    if is_sparse { @has_passed_over_sparse = true } else { @has_passed_over_fuller = true }
     return none
   }
 
@@ -311,7 +311,7 @@ fn Heap.move_object(edit self, from: Int) -> Int {
 fn Heap.free_page(edit self, page: Int) {
   spec before = old @state()
   spec is_valid =
-    before.is_consistent() and before.is_spare(before.start(page), before.pages.words_each)
+    before.is_consistent() and before.is_vacant(before.start(page), before.pages.words_each)
   claim if is_valid { @state().is_consistent() }
 
   @pages.release(page)

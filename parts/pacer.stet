@@ -27,8 +27,8 @@ pub fn Pacer.count_work(edit self, work: Int) { @work_done += work }
 
 pub fn Pacer.end_cycle(edit self) { self = Pacer { last_cycle_work: @work_done } }
 
-// Returns the work that's needed now, for a cycle to take one part in `share` of the spare room.
-pub fn Pacer.next_budget(edit self, spare_words: Size, share: Share) -> Size {
+// Returns the work that's needed now, for a cycle to take one part in `share` of these words.
+pub fn Pacer.next_budget(edit self, words_to_allocate: Size, share: Share) -> Size {
   // This runs at every paced step, for however long the collector is behind.
   claim never panics
   claim result > 0
@@ -41,7 +41,7 @@ pub fn Pacer.next_budget(edit self, spare_words: Size, share: Share) -> Size {
 
   // A cycle that has outrun the last one may have as far to go again.
   expected_work = max(@last_cycle_work, @work_done)
-  charge = words * (1 + share * expected_work / (spare_words + words))
+  charge = words * (1 + share * expected_work / (words_to_allocate + words))
   @work_wanted = min(@work_wanted + charge, most_work)
   max(@work_wanted - @work_done, 1)
 }

@@ -42,11 +42,11 @@ proof fn passing_a_block(before: State, after: State, page: Int) {
   unfold after.is_consistent()
 }
 
-// An object that hadn't moved would still be marked, so the whole page is spare.
+// An object that hadn't moved would still be marked, so the whole page is vacant.
 proof fn leaving_an_emptied_page(before: State, after: State, page: Int) {
   require before.is_evacuating(page) and before.next_offset == before.pages.words_each
   require after == State { ..before, pages_emptied: before.pages_emptied + 1, next_offset: 0 }
-  claim after.is_consistent() and after.is_spare(after.start(page), after.pages.words_each)
+  claim after.is_consistent() and after.is_vacant(after.start(page), after.pages.words_each)
 
   unfold before.is_consistent()
   prove before.forwarding.rank_of(page) == before.pages_emptied

@@ -21,7 +21,7 @@ proof fn adding_an_object(before: State, after: State, at: Int, references: Size
   spec model = before.model.with_blank(references, values)
   spec places = before.places + [new_place(at, size, before.phase)]
 
-  require before.is_consistent() and before.is_spare(at, size)
+  require before.is_consistent() and before.is_vacant(at, size)
   require after == State { ..before, model, places, words: after.words }
   require after.words.size == before.words.size
     and after.word(at) == header.packed(references, size)

@@ -3,7 +3,7 @@
 part of healheap
 
 spec fn State.has_carved(self, address: Int?, size: Int) -> Bool {
-  @is_consistent() and (address is none or @is_spare(address else 0, size))
+  @is_consistent() and (address is none or @is_vacant(address else 0, size))
 }
 
 spec fn is_carved(region: Region, from: Region, at: Int, size: Int) -> Bool {
@@ -16,7 +16,7 @@ proof fn carving(before: State, after: State, at: Int, size: Int) {
       and is_carved(after.new_objects, before.new_objects, at, size))
     or (after == State { ..before, survivors: after.survivors }
       and is_carved(after.survivors, before.survivors, at, size))
-  claim after.is_consistent() and after.is_spare(at, size)
+  claim after.is_consistent() and after.is_vacant(at, size)
 
   unfold before.is_consistent()
   prove after.has_room()

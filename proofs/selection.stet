@@ -107,7 +107,7 @@ proof fn finding_room_after(before: State, after: State, page: Int, marks: [u64]
     and after.has_renewed(before, page)
   require live_words < page_words and every offset in 0..live_words { is_set(marks, offset) }
 
-  claim after.is_spare(before.start(page) + live_words, page_words - live_words)
+  claim after.is_vacant(before.start(page) + live_words, page_words - live_words)
 
   bitmap.run_counts(marks, 0, live_words)
   prove every id in 0..after.places.size {
@@ -124,7 +124,7 @@ proof fn finding_room_after(before: State, after: State, page: Int, marks: [u64]
 }
 
 proof fn freeing_a_page(before: State, after: State, page: Int) {
-  require before.is_consistent() and before.is_spare(before.start(page), before.pages.words_each)
+  require before.is_consistent() and before.is_vacant(before.start(page), before.pages.words_each)
   require after == State { ..before, pages: after.pages }
   require after.pages.is_like(before.pages, except_page: page) and not after.pages.is_in_use(page)
   claim after.is_consistent()
@@ -144,7 +144,7 @@ proof fn freeing_a_page(before: State, after: State, page: Int) {
 
 proof fn reopening_a_page(before: State, after: State) {
   require before.is_consistent() and after == State { ..before, survivors: after.survivors }
-  require before.is_spare(after.survivors.next, after.survivors.end - after.survivors.next)
+  require before.is_vacant(after.survivors.next, after.survivors.end - after.survivors.next)
   claim after.is_consistent()
 
   unfold before.is_consistent()
@@ -208,15 +208,15 @@ proof fn passing_an_object(state: State, page: Int, cut: Int, address: Int) {
   bitmap.count_splits(state.marks, start, address, address + size)
 }
 
-// Whether a route leads a page's objects, whole, to one stretch of spare room or to two.
+// Whether a route leads a page's objects, whole, to one stretch of vacant room or to two.
 spec fn State.has_room_along(self, route: Route, page: Int) -> Bool {
   cut = max(route.jump.from, @start(page))
   first_size = @live_before(page, cut)
   second = route.start + first_size + route.jump.distance
   @can_cut(page, cut)
-    and @is_spare(second, @live_on(page) - first_size)
+    and @is_vacant(second, @live_on(page) - first_size)
     and (first_size == 0
-      or (@is_spare(route.start, first_size) and @page(route.start) != @page(second)))
+      or (@is_vacant(route.start, first_size) and @page(route.start) != @page(second)))
 }
 
 // Once survivors go to another page, the room that was left for them is nobody's.
@@ -227,7 +227,7 @@ proof fn closing_a_page(before: State, after: State, page: Int, size: Int) {
   require before.start(page) <= after.survivors.next <= after.survivors.end
     and after.survivors.end == before.start(page) + before.pages.words_each
 
-  claim after.is_spare(before.survivors.next, size) and after.page(before.survivors.next) != page
+  claim after.is_vacant(before.survivors.next, size) and after.page(before.survivors.next) != page
 
   unfold before.is_consistent()
 }
@@ -236,7 +236,7 @@ spec fn State.sent_along(self, route: Route, page: Int, address: Int) -> Int {
   route.start + @live_before(page, address) + route.jump.distance_for(address)
 }
 
-// Each object's room is spare, and before the jump or after it.
+// Each object's room is vacant, and before the jump or after it.
 proof fn following_a_route(state: State, page: Int, route: Route, id: Int) {
   spec place = state.place(id)
   spec to = state.sent_along(route, page, place.at)
@@ -247,7 +247,7 @@ proof fn following_a_route(state: State, page: Int, route: Route, id: Int) {
   require state.is_deciding(page) and state.has_room_along(route, page)
   require place.is_kept and state.page(place.at) == page
 
-  claim state.is_spare(to, place.size)
+  claim state.is_vacant(to, place.size)
   claim state.page(to) == state.page(if place.at < cut { route.start } else { second })
 
   prove state.is_placed(id)
@@ -308,7 +308,7 @@ proof fn choosing_a_page(before: State, after: State, page: Int, marks: [u64], r
       } else {
         now.to == after.forwarding.destination_of(was.at)
           and now.to == before.sent_along(route, page, was.at)
-          and (not was.is_kept or before.is_spare(now.to, was.size))
+          and (not was.is_kept or before.is_vacant(now.to, was.size))
       }
   } by {
     if before.page(before.place(id).at) == page {

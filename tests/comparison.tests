@@ -6,19 +6,19 @@ import random
 import ./plain
 
 // One object, as each heap refers to it.
-data Both { tuned: Ref, plain: plain.Ref }
+data Both { real: Ref, plain: plain.Ref }
 
-type Twins { tuned: Heap, plain: plain.Heap, roots: List<Root> = [], rng: random.Rng }
+type Twins { real: Heap, plain: plain.Heap, roots: List<Root> = [], rng: random.Rng }
 
 fn Twins.new(seed: Int, page_count: Int, page_words: Int, root_count: Int) -> Twins {
   var twins = Twins {
-    tuned: Heap(page_count, page_words),
+    real: Heap(page_count, page_words),
     plain: plain.Heap(page_count, page_words),
     rng: random.new(seed),
   }
 
   for _ in 0..root_count {
-    root = twins.tuned.add_root(none)
+    root = twins.real.add_root(none)
     expect twins.plain.add_root(none) == root
     twins.roots.push(root)
   }
@@ -26,65 +26,65 @@ fn Twins.new(seed: Int, page_count: Int, page_words: Int, root_count: Int) -> Tw
   twins
 }
 
-fn both(tuned: Ref?, plain_ref: plain.Ref?) -> Both? {
-  expect (tuned is none) == (plain_ref is none)
-  Both { tuned: try tuned, plain: try plain_ref }
+fn both(real: Ref?, plain_ref: plain.Ref?) -> Both? {
+  expect (real is none) == (plain_ref is none)
+  Both { real: try real, plain: try plain_ref }
 }
 
 fn Twins.allocate(edit self, references: Int, values: Int) -> Both? {
-  tuned: Ref? = @tuned.allocate(references, values) catch :out_of_memory { none }
+  real: Ref? = @real.allocate(references, values) catch :out_of_memory { none }
   plain_ref: plain.Ref? = @plain.allocate(references, values) catch :out_of_memory { none }
-  object = try both(tuned, plain_ref)
+  object = try both(real, plain_ref)
   for field in 0..values by 2 { @write(object, field) }
   object
 }
 
 fn Twins.allocate_copy(edit self, original: Both) -> Both? {
-  tuned: Ref? = @tuned.allocate_copy(original.tuned) catch :out_of_memory { none }
+  real: Ref? = @real.allocate_copy(original.real) catch :out_of_memory { none }
   plain_ref: plain.Ref? = @plain.allocate_copy(original.plain) catch :out_of_memory { none }
-  both(tuned, plain_ref)
+  both(real, plain_ref)
 }
 
 fn Twins.write(edit self, object: Both, field: Int) {
   value = Int.wrap(@rng.next())
-  @tuned.set_value(object.tuned, field, value)
+  @real.set_value(object.real, field, value)
   @plain.set_value(object.plain, field, value)
 }
 
 fn Twins.read(self, object: Both) {
-  expect @tuned.reference_count(object.tuned) == @plain.reference_count(object.plain)
-  expect @tuned.value_count(object.tuned) == @plain.value_count(object.plain)
+  expect @real.reference_count(object.real) == @plain.reference_count(object.plain)
+  expect @real.value_count(object.real) == @plain.value_count(object.plain)
   for field in 0..@plain.value_count(object.plain) {
-    expect @tuned.value(object.tuned, field) == @plain.value(object.plain, field)
+    expect @real.value(object.real, field) == @plain.value(object.plain, field)
   }
 }
 
 fn Twins.load(edit self, object: Both, field: Int) -> Both? {
-  both(@tuned.load(object.tuned, field), @plain.load(object.plain, field))
+  both(@real.load(object.real, field), @plain.load(object.plain, field))
 }
 
 fn Twins.store(edit self, object: Both, field: Int, target: Both?) {
-  @tuned.store(object.tuned, field, target?.tuned)
+  @real.store(object.real, field, target?.real)
   @plain.store(object.plain, field, target?.plain)
 }
 
 fn Twins.load_root(edit self, at: Int) -> Both? {
-  both(@tuned.load_root(@roots[at]), @plain.load_root(@roots[at]))
+  both(@real.load_root(@roots[at]), @plain.load_root(@roots[at]))
 }
 
 fn Twins.store_root(edit self, at: Int, target: Both?) {
-  @tuned.store_root(@roots[at], target?.tuned)
+  @real.store_root(@roots[at], target?.real)
   @plain.store_root(@roots[at], target?.plain)
 }
 
 fn Twins.step(edit self, budget: Int) {
-  expect @tuned.step(budget) == @plain.step(budget)
-  expect @tuned.report() == @plain.report()
+  expect @real.step(budget) == @plain.step(budget)
+  expect @real.report() == @plain.report()
 }
 
 fn Twins.paced_step(edit self, limit: Int) {
-  expect @tuned.paced_step(limit) == @plain.paced_step(limit)
-  expect @tuned.report() == @plain.report()
+  expect @real.paced_step(limit) == @plain.paced_step(limit)
+  expect @real.report() == @plain.report()
 }
 
 fn Twins.any_field(edit self, object: Both) -> Int? {
@@ -117,15 +117,15 @@ fn Twins.act_at_random(edit self, page_words: Int) {
     }
     80..=109 => @link(@wander())
     110..=129 => if @wander() is some(first) and @wander() is some(second) {
-      expect (first.tuned == second.tuned) == (first.plain == second.plain)
+      expect (first.real == second.real) == (first.plain == second.plain)
       if @plain.value_count(first.plain) > 0 { @write(first, 0) }
     }
     130..=134 => {
-      @tuned.start_cycle()
+      @real.start_cycle()
       @plain.start_cycle()
     }
     135 => {
-      @tuned.collect()
+      @real.collect()
       @plain.collect()
     }
     136..=155 => @paced_step(@rng.below(1 << @rng.below(9)))
@@ -133,7 +133,7 @@ fn Twins.act_at_random(edit self, page_words: Int) {
     else => @step(@rng.below(1 << @rng.below(9)))
   }
 
-  expect @tuned.report() == @plain.report()
+  expect @real.report() == @plain.report()
 }
 
 type FewPages = Int where 2 <= it <= 40
@@ -188,7 +188,7 @@ fn compare_day(
     if is_paced { twins.paced_step(300) } else { twins.step(48) }
   }
 
-  twins.tuned.report().totals
+  twins.real.report().totals
 }
 
 test "small days get the plain heap's answers" (seed: Int) {

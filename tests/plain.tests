@@ -1,5 +1,7 @@
-// The heap as it was before it was tuned. comparison.tests checks that the real one gives the same
-// answers, down to each step's work and each count in a report. To change a rule, change both.
+// A second heap that follows all of the same rules, written plainly and with no care for speed.
+// comparison.tests checks that the real one gives the same answers, down to each step's work and
+// each count in a report. It only checks a rule by having its own version, so to change one, change
+// both.
 
 import healheap { AllocationError, Phase, Report, Totals }
 import ../parts/bitmap
@@ -35,7 +37,7 @@ pub unique type Heap {
   turn: Int = 0,
   phase: Phase = :idle,
   // The pages of the reserve that the last cycle gave to dispatchers.
-  pages_spared: Int = 0,
+  pages_given_up: Int = 0,
   due_at_free_pages: Int,
   is_cycle_due: Bool = false,
   // The turn in which the last wait began, until a refusal or a cycle ends it.
@@ -47,8 +49,8 @@ pub unique type Heap {
   work_wanted: Int = 0,
   cycle_work: Int = 0,
   last_cycle_work: Int = 0,
-  is_short_of_room: Bool = false,
-  has_fuller_pages_waiting: Bool = false,
+  has_passed_over_sparse: Bool = false,
+  has_passed_over_fuller: Bool = false,
   pages_wanted: Int = 0,
   is_recovering: Bool = false,
   largest_refused: Int = 0,
@@ -118,7 +120,7 @@ pub fn Heap.allocate_copy(edit self, original: Ref) -> Ref fails AllocationError
 }
 
 fn Heap.reserve(self) -> Int {
-  if @pages.count >= 128 { @pages.count / 32 - @pages_spared } else { 1 }
+  if @pages.count >= 128 { @pages.count / 32 - @pages_given_up } else { 1 }
 }
 
 fn Heap.pages_to_allocate(self) -> Int {
@@ -129,7 +131,7 @@ fn Heap.pages_to_allocate(self) -> Int {
 fn Heap.find_room(edit self, size: Size) -> Int fails AllocationError {
   if @pages_to_allocate() == 0 {
     may_join_survivors =
-      not @is_recovering or (@phase is not :selecting and not @has_fuller_pages_waiting)
+      not @is_recovering or (@phase is not :selecting and not @has_passed_over_fuller)
     if may_join_survivors and @survivors.carve(size) is some(address) { return address }
     @is_cycle_due = true
     @is_recovering = true
@@ -277,7 +279,7 @@ pub fn Heap.collect(edit self) {
   loop {
     _ = @pause_to_start_marking()
     @finish_cycle()
-    if not @is_short_of_room and not @has_fuller_pages_waiting { return }
+    if not @has_passed_over_sparse and not @has_passed_over_fuller { return }
   }
 }
 
@@ -364,8 +366,8 @@ fn Heap.release_next_table(edit self) -> Int {
   if @forwarding.release_table() { return 1 }
   @phase = :selecting
   @survivor_pages = 0
-  @is_short_of_room = false
-  @has_fuller_pages_waiting = false
+  @has_passed_over_sparse = false
+  @has_passed_over_fuller = false
   is_short = @pages_wanted > 0 or 8 * (@pages.free_count() - @reserve()) <= @pages.count
   if @pages.count > 2 and is_short { @pages_wanted = @reserve() + (@pages.count + 3) / 4 }
   if @pages.count > 2 and @pages_taken is some(taken) and taken < @pages.count {
@@ -392,19 +394,19 @@ fn Heap.end_cycle(edit self) {
   @last_cycle_work = replace(edit @cycle_work, 0)
   @unpaced_words = 0
   @work_wanted = 0
-  @pages_spared = 0
+  @pages_given_up = 0
   @due_at_free_pages = (free + if free < @pages.count / 4 { @reserve() - 1 } else { 0 }) / 2
-  @has_fuller_pages_waiting = @has_fuller_pages_waiting and free < @pages_wanted
-  is_still_full = @has_fuller_pages_waiting and (free < 2 or free < @pages.count / 8)
-  @is_recovering = @is_recovering and (@is_short_of_room or is_still_full)
-  if @is_short_of_room or @has_fuller_pages_waiting {
+  @has_passed_over_fuller = @has_passed_over_fuller and free < @pages_wanted
+  is_still_full = @has_passed_over_fuller and (free < 2 or free < @pages.count / 8)
+  @is_recovering = @is_recovering and (@has_passed_over_sparse or is_still_full)
+  if @has_passed_over_sparse or @has_passed_over_fuller {
     @is_cycle_due = true
     return
   }
 
   @pages_wanted = 0
   is_half_live = 2 * @live_words <= (@pages.count - 2) * @pages.words_each
-  while is_half_live and @pages_to_allocate() == 0 and @reserve() > 1 { @pages_spared += 1 }
+  while is_half_live and @pages_to_allocate() == 0 and @reserve() > 1 { @pages_given_up += 1 }
   if not @is_cycle_due {
     @pages_taken = none
     @waits_run_out = 0
@@ -420,7 +422,7 @@ fn Heap.select_next_page(edit self) -> Int {
   if @pages_to_visit.pop() is some(page) { return @visit(page) }
   if @is_last_pass { return @pause_to_start_relocating() }
   has_enough = @pages.free_count() + @forwarding.held.size >= @pages_wanted
-  if has_enough or @is_short_of_room or @has_fuller_pages_waiting {
+  if has_enough or @has_passed_over_sparse or @has_passed_over_fuller {
     @plan_pass(@pass_eighths, is_last: true)
   } else {
     @plan_pass(@pass_eighths + 1, is_last: @pass_eighths == 6)
@@ -461,7 +463,7 @@ fn Heap.choose(edit self, page: Int, live_words: Int, edit work: Int) -> Bool {
     is_sparse = 2 * live_words <= @pages.words_each
     may_take_all = @is_recovering and not is_sparse
     if @pages.free_count() == 0 or (@survivor_pages >= @pages.free_count() and not may_take_all) {
-      if is_sparse { @is_short_of_room = true } else { @has_fuller_pages_waiting = true }
+      if is_sparse { @has_passed_over_sparse = true } else { @has_passed_over_fuller = true }
       return false
     }
 

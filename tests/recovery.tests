@@ -105,15 +105,15 @@ fn full_heap(layout: Layout) -> Heap {
 }
 
 // The pages that would be free if all those in use but one were at least half live.
-fn spare_pages(layout: Layout) -> Int {
+fn winnable_pages(layout: Layout) -> Int {
   layout.sum(run => run.pages) - layout.sum(run => run.pages * run.live_words) / 32
 }
 
-test "one collect wins back all of a full heap's spare pages" (layout: Layout) {
+test "one collect wins back all the pages that it can in a full heap" (layout: Layout) {
   var heap = full_heap(layout)
   if each(false, true) { expect heap.allocate(0, 0) fails :out_of_memory }
   heap.collect()
-  for _ in 1..spare_pages(layout) { expect heap.allocate(0, 63) succeeds }
+  for _ in 1..winnable_pages(layout) { expect heap.allocate(0, 63) succeeds }
 }
 
 // Asks for a note before every step, keeps only the latest, and returns the most pages seen free.
@@ -137,7 +137,7 @@ type Budget = Int where 1 <= it <= 64
 
 test "no demand keeps a full heap from winning back pages" (layout: Layout, budget: Budget) {
   set_time_limit(120s)
-  expect most_free_under_demand(layout, budget) >= spare_pages(layout) / 8
+  expect most_free_under_demand(layout, budget) >= winnable_pages(layout) / 8
 }
 
 // While selection passes the dense pages, notes could fill the room that it needs for those beyond.
@@ -146,7 +146,7 @@ test "sparse pages come back from behind a long run of dense ones" {
     Run { pages, live_words, is_packed: false }
   })
 
-  expect most_free_under_demand(layout, budget: 1) >= spare_pages(layout) / 8
+  expect most_free_under_demand(layout, budget: 1) >= winnable_pages(layout) / 8
 }
 
 // The 400 live words take a few steps to collect, and leave room for over 900 notes.
