@@ -22,11 +22,7 @@ pub fn Heap.start_cycle(edit self) {
   claim @state().marks_only_roots_since(old @state())
 
   @turn += 1
-  if @phase is not :idle { return }
-  _ = @pause_to_start_marking()
-
-  // The steps that answer a refusal have to find what's dropped between now and the first of them.
-  if @is_recovering { @is_cycle_due = true }
+  if @phase is :idle { _ = @pause_to_start_marking(:start_cycle) }
 }
 
 // Does about `budget` words of the collector's work, and returns how many it did. It goes over by
@@ -45,12 +41,12 @@ pub inline fn Heap.paced_step(edit self, limit: Size) -> Int {
   claim @is_tidied_from(old self)
   claim if (old self).is_sound() { 0 <= result <= limit + @largest_overrun() }
   claim if (old self).is_sound() {
-    (result == 0) == (limit == 0 or (old @phase is :idle and not old @is_cycle_due))
+    (result == 0) == (limit == 0 or (old @phase is :idle and not (old @policy).is_cycle_due()))
   }
 
   @turn += 1
   if @is_at_rest() { return 0 }
-  share = if @is_room_short() { short_pace_share } else { usual_pace_share }
+  share = if @policy.is_room_short() { short_pace_share } else { usual_pace_share }
   budget = @pacer.next_budget(@pages_to_allocate() * @pages.words_each, share)
   work = @work_for(min(budget, limit))
 
@@ -58,9 +54,7 @@ pub inline fn Heap.paced_step(edit self, limit: Size) -> Int {
   if @pages_to_allocate() == 0 and work < limit { work + @work_for(limit - work) } else { work }
 }
 
-fn Heap.is_at_rest(self) -> Bool { @phase is :idle and not @is_cycle_due }
-
-fn Heap.is_waiting(self) -> Bool { @turn < @waits_until }
+fn Heap.is_at_rest(self) -> Bool { @phase is :idle and not @policy.is_cycle_due() }
 
 spec fn Heap.largest_overrun(self) -> Int { max(2 * @pages.words_each, @roots.words.size) }
 
@@ -71,14 +65,14 @@ fn Heap.work_for(edit self, budget: Size) -> Int {
   }
 
   claim @has_roots_of(old self)
-  claim if @is_recovering { old @is_recovering }
+  claim if @policy.is_recovering { old @policy.is_recovering }
   claim @totals.repairs == old @totals.repairs and @refusals == old @refusals
 
   var work = 0
   while work < budget {
     // Each piece of work leaves the heap sound, which is why a step can stop after any of them.
     invariant if (old self).is_sound() { @is_sound() }
-    invariant if @is_recovering { old @is_recovering }
+    invariant if @policy.is_recovering { old @policy.is_recovering }
     invariant if (old self).is_sound() {
       work >= 0
         and if work == 0 {
@@ -89,13 +83,10 @@ fn Heap.work_for(edit self, budget: Size) -> Int {
     }
 
     piece = match @phase {
-      :idle if not @is_cycle_due => break
+      :idle if not @policy.is_cycle_due() => break
       // A step that only waits counts as a word, since the collector isn't at rest.
-      :idle if @is_waiting() => return max(work, 1)
-      :idle => {
-        if @waits_until > 0 { @patience *= 2 }
-        @pause_to_start_marking()
-      }
+      :idle if @policy.is_waiting(@turn) => return max(work, 1)
+      :idle => @pause_to_start_marking(:step)
       :marking => @scan_next_object()
       :releasing => @release_next_table()
       :selecting => @select_next_page()
@@ -117,15 +108,15 @@ pub fn Heap.collect(edit self) {
   claim @is_tidied_from(old self) and @phase is :idle
 
   // The cycle under way mustn't bring the collector to rest, which would forget a refusal.
-  @is_cycle_due = true
+  @policy.make_cycle_due()
   spec due = self
   @finish_cycle()
   loop {
     invariant identical(self, due) or @is_tidied_from(old self)
 
-    _ = @pause_to_start_marking()
+    _ = @pause_to_start_marking(:collect)
     @finish_cycle()
-    if not @has_passed_over_pages() { return }
+    if not @policy.has_passed_over_pages() { return }
   }
 }
 
@@ -175,7 +166,7 @@ fn Heap.set_good_color(edit self, color: Color) {
   @bad_mask = tags.bad_mask_for(color)
 }
 
-fn Heap.pause_to_start_marking(edit self) -> Int {
+fn Heap.pause_to_start_marking(edit self, starter: Starter) -> Int {
   // It touches no object, table or trail, and of the marks, only those of the roots' objects.
   claim @words == old @words and @forwarding == old @forwarding and @trails == old @trails
   claim @state().marks_only_roots_since(old @state()) and result == 1 + @roots.words.size
@@ -183,9 +174,7 @@ fn Heap.pause_to_start_marking(edit self) -> Int {
   claim @has_roots_of(old self)
 
   @phase = :marking
-  @is_cycle_due = false
-  @waits_until = 0
-  @largest_refused = 0
+  @policy.begin_cycle(starter)
   @scanned_words = 0
   @set_good_color(if @totals.cycles % 2 == 0 { :marked_even } else { :marked_odd })
 
@@ -438,57 +427,7 @@ fn Heap.end_cycle(edit self) {
   @totals.cycles += 1
   @live_words = @scanned_words
   @pacer.end_cycle()
-  @reserve = full_reserve(@pages.count)
-  @due_at_free_pages = @halfway_to_running_out()
-  if @pages.free_count() >= @pages_wanted { @has_passed_over_fuller = false }
-  if @has_passed_over_pages() {
-    @is_cycle_due = true
-
-    // More pages may grow fit to empty in every cycle, so dispatchers can't wait for the last one.
-    has_won_enough = @pages.free_count() >= max(@pages.count / recovery_share, least_reserve + 1)
-    if has_won_enough and not @has_passed_over_sparse { @is_recovering = false }
-  } else {
-    @pages_wanted = 0
-    @is_recovering = false
-    @give_up_a_page_if_half_live()
-    if @largest_refused > 0 { @wait_if_on_last_page() }
-    if not @is_cycle_due {
-      @thorough_for_pages = 0
-      @patience = 1
-    }
-  }
-
+  open_room = max(@new_objects.room(), @survivors.room())
+  @policy.end_cycle(@pages, @live_words, open_room, @turn)
   @phase = :idle
-}
-
-// When few pages are free, a large heap's reserve could be most of the half that's left for the
-// next cycle, so it isn't counted.
-fn Heap.halfway_to_running_out(self) -> Int {
-  free = @pages.free_count()
-  if free >= @pages.count / wanted_share { free / 2 } else { (free + @reserve - least_reserve) / 2 }
-}
-
-// A heap that's half live is promised room for any object, though large ones may leave hardly a
-// page free. A fuller heap keeps its whole reserve, to recover with once its objects are dropped.
-fn Heap.give_up_a_page_if_half_live(edit self) {
-  if @live_words > (@pages.count - 2) * @pages.words_each / 2 { return }
-  @reserve = max(min(@reserve, @pages.free_count() - 1), least_reserve)
-}
-
-fn Heap.has_passed_over_pages(self) -> Bool { @has_passed_over_sparse or @has_passed_over_fuller }
-
-// A cycle closes the pages that are being filled. With no other to open, that gets the next
-// allocation refused, which makes another cycle due. So dispatchers first use up the last page.
-//
-// If they make nothing, the cycle has to run after all, to find what was dropped since this one
-// began. They may just be slow to ask, so each wait that runs out makes the next twice as long.
-fn Heap.wait_if_on_last_page(edit self) {
-  proved require not @is_recovering
-
-  available = @pages.free_count() - @reserve
-  if available > 1 { return }
-  @due_at_free_pages = 0
-  if available == 1 or @largest_refused <= max(@new_objects.room(), @survivors.room()) {
-    @waits_until = @turn + @patience
-  }
 }

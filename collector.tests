@@ -146,18 +146,8 @@ fn Heap.duplicate(self) -> Heap {
     bad_mask: @bad_mask,
     turn: @turn,
     phase: @phase,
-    reserve: @reserve,
-    due_at_free_pages: @due_at_free_pages,
-    is_cycle_due: @is_cycle_due,
-    waits_until: @waits_until,
-    patience: @patience,
+    policy: @policy,
     pacer: @pacer,
-    has_passed_over_sparse: @has_passed_over_sparse,
-    has_passed_over_fuller: @has_passed_over_fuller,
-    pages_wanted: @pages_wanted,
-    is_recovering: @is_recovering,
-    thorough_for_pages: @thorough_for_pages,
-    largest_refused: @largest_refused,
     refusals: @refusals,
     marks: @marks,
     unscanned: @unscanned,

@@ -17,24 +17,13 @@ import ./parts/header
 import ./parts/memory
 import ./parts/pacer { Pacer }
 import ./parts/pages { Pages, Region, page_of, page_start }
+import ./parts/policy { Density, Policy, Starter }
 import ./parts/roots { Roots }
 import ./parts/scout { Scout, Terrain }
 import ./parts/tags { Address, Color }
 import ./parts/trails { Trails }
 
-// At least one page is kept back, so that the collector always has somewhere to move objects to.
-const least_reserve = 1
-
-// A cycle only wins back a share of the pages that it had to move objects to. So a large heap keeps
-// back one page in this many, or the larger it was, the more cycles it would take to recover.
-const reserve_share = 32
-const large_heap_pages = 128
-
-// A heap that has run out keeps back one page in this many, or dispatchers would take each one that
-// was won and leave it stuck.
-const recovery_share = 8
-
-pub type PageCount = Size where it > least_reserve
+pub type PageCount = Size where it > policy.least_reserve
 pub type PageWords = pages.PageWords
 
 // An object that an operation has in hand. Until they expire, two Refs are equal if they're for the
@@ -107,29 +96,8 @@ pub unique type Heap {
   // Counts the calls of the collector, to tell which Refs have expired.
   turn: Int = 0,
   phase: Phase = :idle,
-  // The free pages that dispatchers may not take, even when the heap isn't recovering.
-  reserve: Int,
-  // The next cycle is due once half of the pages that the last one left free have been taken.
-  due_at_free_pages: Int,
-  is_cycle_due: Bool = false,
-  // A cycle that's due doesn't start before this turn. See `wait_if_on_last_page`.
-  waits_until: Int = 0,
-  // How many turns the next such wait will last.
-  patience: Int = 1,
+  policy: Policy,
   pacer: Pacer = Pacer(),
-  // Whether the latest selection passed over a sparse page, for lack of room for its objects.
-  has_passed_over_sparse: Bool = false,
-  // Whether it passed over a fuller page for that reason.
-  has_passed_over_fuller: Bool = false,
-  // While room is short, fuller pages are emptied until this many pages are free. Otherwise it's 0.
-  pages_wanted: Int = 0,
-  // This lasts from a refused allocation until the collector can do without the pages kept back.
-  is_recovering: Bool = false,
-  // From a refusal until the collector is at rest, cycles empty every page that's worth it. A busy
-  // heap might never rest, so that also ends once dispatchers have taken this many more pages.
-  thorough_for_pages: Size = 0,
-  // The size of the largest object that's been refused since this cycle began.
-  largest_refused: Size = 0,
   refusals: Int = 0,
   // Has a bit for each word, which marking sets if the word is part of a live object.
   marks: List<u64>,
@@ -161,13 +129,13 @@ pub unique type Heap {
   claim @words.size == page_start(@pages.count, @pages.words_each)
   claim @marks.size * bitmap.block_size == @words.size
   claim @forwarding.page_count() == @pages.count and @forwarding.words_each() == @pages.words_each
-  claim least_reserve <= @reserve <= full_reserve(@pages.count)
+  claim policy.least_reserve <= @policy.reserve <= policy.full_reserve(@pages.count)
   claim @turn >= 0
   // A heap only recovers after a refusal, and never while the collector is quiet or waiting.
-  claim if @is_recovering { @is_cycle_due or @phase is not :idle }
-  claim if @is_recovering { @waits_until <= @turn }
+  claim if @policy.is_recovering { @policy.is_cycle_due() or @phase is not :idle }
+  claim if @policy.is_recovering { @policy.next_cycle is not :waits_until(_) }
   claim every pub method except [allocate, allocate_copy] {
-    if @is_recovering { old @is_recovering }
+    if @policy.is_recovering { old @policy.is_recovering }
   }
   // These cover any method that's added later. Those that are left out say as much for themselves.
   claim every pub method except [allocate_copy, load, store, set_value, add_root, store_root] {
@@ -180,7 +148,7 @@ pub unique type Heap {
 // Makes an empty heap of `page_count * page_words` words, of 8 bytes each.
 pub fn Heap.new(page_count: PageCount, page_words: PageWords = 4096) -> Heap {
   claim result.is_sound() and result.model == Model { objects: [], roots: [] }
-  claim not result.is_recovering and result.refusals == 0
+  claim not result.policy.is_recovering and result.refusals == 0
 
   word_count = page_count * page_words
   Heap {
@@ -188,8 +156,7 @@ pub fn Heap.new(page_count: PageCount, page_words: PageWords = 4096) -> Heap {
     pages: Pages(page_count, page_words),
     forwarding: Forwarding(page_count, page_words),
     trails: Trails(word_count),
-    reserve: full_reserve(page_count),
-    due_at_free_pages: page_count / 2,
+    policy: Policy(page_count),
     marks: memory.mapped(word_count / bitmap.block_size, u64(0)),
     unscanned: memory.room_for(word_count, 0),
   }
@@ -220,18 +187,22 @@ pub fn Heap.allocate(edit self, references: Size, values: Size) -> Ref fails All
   spec is_too_large = 1 + references + values > old @pages.words_each
   spec reserve = if old @pages.count >= 128 { old @pages.count / 32 } else { 1 }
   claim (fails :larger_than_a_page) == is_too_large
-  claim @is_recovering == (old @is_recovering or (fails :out_of_memory))
+  claim @policy.is_recovering == (old @policy.is_recovering or (fails :out_of_memory))
   claim @refusals == old @refusals + Int(fails :out_of_memory)
   claim if fails :out_of_memory {
-    @is_cycle_due
+    @policy.is_cycle_due()
       and old @pages.free_count()
-        <= max(reserve, if old @is_recovering { @pages.count / 8 } else { 0 })
+        <= max(reserve, if old @policy.is_recovering { @pages.count / 8 } else { 0 })
   }
 
   size = 1 + references + values
   if size > @pages.words_each { fail :larger_than_a_page }
   address = @carve_new(size) else @find_room(size)
-  if not @is_at_rest() { @count_allocation(size) }
+  if not @is_at_rest() {
+    @pacer.count_allocation(size)
+    @policy.note_allocation(@turn)
+  }
+
   spec before = @state()
   @words[address] = header.pack(references, size)
   @words[address + 1..address + size].fill(0)
@@ -267,7 +238,7 @@ pub fn Heap.allocate_copy(edit self, original: Ref) -> Ref fails AllocationError
 
   // A refusal is only ever for lack of room, and counts like any other.
   claim if is_valid { never (fails :larger_than_a_page) }
-  claim @is_recovering == (old @is_recovering or (fails :out_of_memory))
+  claim @policy.is_recovering == (old @policy.is_recovering or (fails :out_of_memory))
   claim @refusals == old @refusals + Int(fails :out_of_memory)
 
   references = @reference_count(original)
@@ -293,14 +264,9 @@ fn Heap.find_room(edit self, size: Size) -> Int fails AllocationError {
   claim if (old self).is_sound() and succeeds { @state().is_vacant(result, size) }
 
   if @pages_to_allocate() == 0 {
-    // If selection lost the rest of its last page, it might win back no more than it took.
-    is_kept_back = @is_recovering and (@phase is :selecting or @has_passed_over_fuller)
+    is_kept_back = @policy.keeps_room_beside_survivors(is_selecting: @phase is :selecting)
     if not is_kept_back and @carve_beside_survivors(size) is some(address) { return address }
-    @is_cycle_due = true
-    @waits_until = 0
-    @is_recovering = true
-    @thorough_for_pages = @pages.count
-    @largest_refused = max(@largest_refused, size)
+    @policy.note_refusal(size, @pages)
     @refusals += 1
     fail :out_of_memory
   }
@@ -308,30 +274,11 @@ fn Heap.find_room(edit self, size: Size) -> Int fails AllocationError {
   spec before = @state()
   @new_objects = @pages.open()
   proof if before.is_consistent() { opening_a_page(before, @state(), @new_objects) }
-  if @thorough_for_pages > 0 { @thorough_for_pages -= 1 }
-  if @phase is :idle and @pages.free_count() <= @due_at_free_pages { @is_cycle_due = true }
+  @policy.note_page_taken(@pages, is_between_cycles: @phase is :idle)
   @carve_new(size) else panic("an object fits in an empty page")
 }
 
-inline fn Heap.count_allocation(edit self, size: Size) {
-  claim @state() == old @state()
-
-  @pacer.count_allocation(size)
-
-  // Dispatchers are using the last of the room, so the next cycle can wait until they've run out.
-  if @is_waiting() { @is_cycle_due = false }
-}
-
-// The free pages that dispatchers may take.
-fn Heap.pages_to_allocate(self) -> Size { max(@pages.free_count() - @pages_kept_back(), 0) }
-
-fn Heap.pages_kept_back(self) -> Int {
-  if @is_recovering { max(@pages.count / recovery_share, least_reserve) } else { @reserve }
-}
-
-fn full_reserve(page_count: Size) -> Int {
-  if page_count < large_heap_pages { least_reserve } else { page_count / reserve_share }
-}
+fn Heap.pages_to_allocate(self) -> Size { @policy.pages_to_allocate(@pages) }
 
 inline fn Heap.carve_new(edit self, size: Size) -> Int? {
   proved require size > 0

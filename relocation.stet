@@ -8,11 +8,6 @@ part of healheap
 // A step prefetches what's this many words further on in the page, for the next step to move.
 const move_lookahead = 2 * bitmap.block_size
 
-// Room is short once dispatchers have at most one page in this many left, and until they have one
-// in that many.
-const short_share = 8
-const wanted_share = 4
-
 // Where a page's live words go.
 data Route { start: Int, jump: Jump = Jump {} }
 
@@ -20,32 +15,18 @@ data Route { start: Int, jump: Jump = Jump {} }
 data Cut { address: Int, words: Int = 0, objects: Int = 0 }
 
 fn Heap.begin_selecting(edit self) {
-  if @thorough_for_pages > 0 {
-    @want_free_pages(@pages.count)
-  } else if @is_room_short() or @pages.free_count() - @reserve <= @pages.count / short_share {
-    @want_free_pages(@reserve + @pages.count.ceil_div(wanted_share))
-  }
-
+  @policy.begin_selecting(@pages)
   @phase = :selecting
   @pass_limit = @pages.words_each / 2
-  @is_last_pass = not @is_room_short()
+  @is_last_pass = not @policy.is_room_short()
   @next_page = 0
   @survivor_pages = 0
-  @has_passed_over_sparse = false
-  @has_passed_over_fuller = false
 }
-
-// Room is never short in a heap of two pages, since half of them are free even when it's full.
-fn Heap.want_free_pages(edit self, count: Int) {
-  if @pages.count > 2 * least_reserve { @pages_wanted = count }
-}
-
-fn Heap.is_room_short(self) -> Bool { @pages_wanted > 0 }
 
 // The most live words that a page may have for this cycle to empty it. Four fifths would just keep
 // the promise about capacity, but would leave a heap that's near it with hardly a page free.
 fn Heap.fullest_to_empty(self) -> Int {
-  if @is_room_short() { @pages.words_each / 8 * 7 } else { @pages.words_each / 2 }
+  if @policy.is_room_short() { @pages.words_each / 8 * 7 } else { @pages.words_each / 2 }
 }
 
 fn Heap.select_next_page(edit self) -> Int {
@@ -70,7 +51,7 @@ fn Heap.select_next_page(edit self) -> Int {
 // So what room there is goes to those that win the most.
 fn Heap.begin_next_pass(edit self) -> Int {
   pages_to_be_free = @pages.free_count() + @forwarding.held.size
-  goes_further = pages_to_be_free < @pages_wanted and not @has_passed_over_pages()
+  goes_further = @policy.wants_fuller_pages(pages_to_be_free)
   if goes_further { @pass_limit += @pages.words_each / 8 }
   @is_last_pass = not goes_further or @pass_limit == @fullest_to_empty()
   @next_page = 0
@@ -147,20 +128,19 @@ fn Heap.set_aside(edit self, page: Int, live_words: Size, edit work: Int) -> Rou
 
   proof if is_valid { cutting_at_the_start(before, page) }
   if @carve_beside_survivors(live_words) is some(start) { return Route { start } }
-  is_sparse = live_words <= @pages.words_each / 2
-  if not @may_take_page(is_sparse) {
-    // The pages that this cycle frees will let the next one take more.
-    if is_sparse { @has_passed_over_sparse = true } else { @has_passed_over_fuller = true }
+  density: Density = if live_words <= @pages.words_each / 2 { :sparse } else { :fuller }
+  if not @policy.may_take_page_for(density, @pages, already_taken: @survivor_pages) {
+    @policy.note_passed_over(density)
     return none
   }
 
   // No two fuller pages fit in one, so while room is short, the first objects fill the last page.
-  cut = @find_cut(page, room: if @is_room_short() { @survivors.room() } else { 0 })
+  cut = @find_cut(page, room: if @policy.is_room_short() { @survivors.room() } else { 0 })
   work += cut.objects
 
   // Every move has to win room, or cycles could go on for ever. A sparse page's always does.
   wasted = @survivors.room() - cut.words
-  if not is_sparse and 2 * wasted > @pages.words_each - live_words { return none }
+  if density is :fuller and 2 * wasted > @pages.words_each - live_words { return none }
 
   start = @survivors.next
   @survivor_pages += 1
@@ -172,12 +152,6 @@ fn Heap.set_aside(edit self, page: Int, live_words: Size, edit work: Int) -> Rou
   }
 
   Route { start, jump: Jump { from: cut.address, distance: rest - (start + cut.words) } }
-}
-
-// Selection takes at most half of the free pages, rounded up, because dispatchers go on allocating
-// while the objects move. But fuller pages win so little that they need all those kept back.
-fn Heap.may_take_page(self, is_sparse: Bool) -> Bool {
-  @pages.free_count() > if @is_recovering and not is_sparse { 0 } else { @survivor_pages }
 }
 
 // Passes as many of a page's live objects as fit in `room`, which has to be too small for them all.
