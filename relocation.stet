@@ -8,8 +8,14 @@ part of healheap
 // A step prefetches what's this many words further on in the page, for the next step to move.
 const move_lookahead = 2 * bitmap.block_size
 
+// What a pass of selection decides to do with a page.
+type Verdict = free | reopen | empty | put_off | keep
+
 // Where a page's live words go.
 data Route { start: Int, jump: Jump = Jump {} }
+
+// What comes of looking for room for them.
+type Placement = found(Route) | no_page_to_take | too_wasteful
 
 // A place between two objects, with the live words and the objects that its page has before it.
 data Cut { address: Int, words: Int = 0, objects: Int = 0 }
@@ -58,7 +64,7 @@ fn Heap.begin_next_pass(edit self) -> Int {
   1
 }
 
-// Decides what to do with a page, unless it leaves that to a later pass.
+// Measures a page, and carries out this pass's verdict on it.
 fn Heap.select_page(edit self, page: Int) -> Int {
   spec is_valid = (old self).is_sound()
     and old @phase is :selecting
@@ -67,56 +73,139 @@ fn Heap.select_page(edit self, page: Int) -> Int {
   claim not (@is_last_pass and @pages.is_old(page))
 
   if not @pages.predates_cycle(page) { return 1 }
-
-  first = @pages.start_of(page) / bitmap.block_size
-  end = @pages.start_of(page + 1) / bitmap.block_size
-  live_words = bitmap.count(@marks[first..end])
-  is_worth_emptying = 0 < live_words <= @fullest_to_empty()
-  var work = end - first
-  proof if is_valid { reading_page_marks(@state(), page, first, end) }
-
-  // Other pages' objects can join those of a page that's packed already. Otherwise a quiet heap
-  // would move its last few objects in every cycle, and always hold a table for them.
-  is_packed = is_worth_emptying
-    and @survivors.is_full()
-    and bitmap.first_gap(@marks[first..end]) == live_words
-  if is_worth_emptying and not is_packed {
-    if live_words > @pass_limit {
-      if not @is_last_pass { return work }
-    } else if @set_aside(page, live_words, edit work) is some(route) {
-      spec before = @state()
-      @forwarding.add_table(page, @marks[first..end], route.start, route.jump)
-      @pages.renew(page)
-      @places = proof_only(@state().places_once_chosen(page))
-      proof if is_valid {
-        choosing_a_page(before, @state(), page, @marks[first..end], route)
-      }
-
-      return work
-    }
-  }
-
-  spec before = @state()
-  bitmap.clear_blocks(edit @marks, first, end)
-  @pages.renew(page)
-  spec settled = @state()
-  proof if is_valid { settling_a_page(before, settled, page) }
-  proof if is_valid and (live_words == 0 or is_packed) {
-    finding_room_after(before, settled, page, before.marks[first..end])
-  }
-
-  if live_words == 0 {
-    @free_page(page)
-  } else if is_packed {
-    @survivors = @pages.room_after(page, live_words)
-    proof if is_valid { reopening_a_page(settled, @state()) }
+  live_words = @live_words_on(page)
+  var work = @pages.words_each / bitmap.block_size
+  match @verdict_on(page, live_words) {
+    :free => @free_dead_page(page)
+    :reopen => @reopen_page(page, live_words)
+    :empty => @empty_page_if_room(page, live_words, edit work)
+    :put_off => {}
+    :keep => @settle_page(page)
   }
 
   work
 }
 
+fn Heap.verdict_on(self, page: Int, live_words: Int) -> Verdict {
+  if live_words == 0 { return :free }
+  if live_words > @fullest_to_empty() { return :keep }
+
+  // Other pages' objects can join those of a page that's packed already. Otherwise a quiet heap
+  // would move its last few objects in every cycle, and always hold a table for them.
+  if @survivors.is_full() and @is_packed(page, live_words) { return :reopen }
+  if live_words <= @pass_limit { return :empty }
+  if @is_last_pass { :keep } else { :put_off }
+}
+
+// Where a page's marks start and end in `marks`.
+fn Heap.blocks_of(self, page: Int) -> (Int, Int) {
+  (@pages.start_of(page) / bitmap.block_size, @pages.start_of(page + 1) / bitmap.block_size)
+}
+
+fn Heap.live_words_on(self, page: Int) -> Int {
+  claim if @state().is_deciding(page) { result == @state().live_on(page) }
+
+  (first, end) = @blocks_of(page)
+  proof if @state().is_deciding(page) { reading_page_marks(@state(), page, first, end) }
+  bitmap.count(@marks[first..end])
+}
+
+// Whether a page's live words all lie at its start.
+fn Heap.is_packed(self, page: Int, live_words: Int) -> Bool {
+  spec is_valid = @state().is_deciding(page) and live_words == @state().live_on(page)
+  claim if is_valid and result { @state().has_packed(page, live_words) }
+
+  (first, end) = @blocks_of(page)
+  proof if is_valid { reading_page_marks(@state(), page, first, end) }
+  bitmap.first_gap(@marks[first..end]) == live_words
+}
+
+// Leaves a page's objects where they are, and is done with it for this cycle.
+fn Heap.settle_page(edit self, page: Int) {
+  spec before = old @state()
+  spec live_words = before.live_on(page)
+  spec room = before.pages.words_each - live_words
+  spec is_valid = before.is_deciding(page)
+  spec ends_in_room = before.has_packed(page, live_words) and room > 0
+  claim if is_valid { @state().is_consistent() }
+  claim if is_valid and ends_in_room { @state().is_vacant(before.start(page) + live_words, room) }
+  claim not @pages.is_old(page)
+
+  (first, end) = @blocks_of(page)
+  proof if is_valid { reading_page_marks(before, page, first, end) }
+  bitmap.clear_blocks(edit @marks, first, end)
+  @pages.renew(page)
+  proof if is_valid {
+    settling_a_page(before, @state(), page)
+    if ends_in_room {
+      finding_room_after(before, @state(), page, before.marks[first..end])
+    }
+  }
+}
+
+fn Heap.free_dead_page(edit self, page: Int) {
+  spec is_valid = (old @state()).is_deciding(page) and (old @state()).live_on(page) == 0
+  claim if is_valid { @state().is_consistent() }
+
+  @settle_page(page)
+  @free_page(page)
+}
+
+// Sends the next survivors to the room after a packed page's objects.
+fn Heap.reopen_page(edit self, page: Int, live_words: Int) {
+  spec is_valid = (old @state()).is_deciding(page)
+    and (old @state()).has_packed(page, live_words)
+    and live_words < old @pages.words_each
+  claim if is_valid { @state().is_consistent() }
+
+  @settle_page(page)
+  spec before = @state()
+  @survivors = @pages.room_after(page, live_words)
+  proof if is_valid { reopening_a_page(before, @state()) }
+}
+
+fn Heap.empty_page_if_room(edit self, page: Int, live_words: Size, edit work: Int) {
+  proved require live_words > 0
+  spec is_valid = (old @state()).is_deciding(page) and live_words == (old @state()).live_on(page)
+  claim if is_valid {
+    @state().is_consistent() and old work <= work <= old work + live_words
+  }
+
+  claim not @pages.is_old(page)
+
+  match @set_aside(page, live_words, edit work) {
+    :found(route) => @choose_page(page, route)
+    :no_page_to_take => {
+      @policy.note_passed_over(@density_of(live_words))
+      @settle_page(page)
+    }
+    :too_wasteful => @settle_page(page)
+  }
+}
+
+// Gives a page the forwarding table that has relocation empty it.
+fn Heap.choose_page(edit self, page: Int, route: Route) {
+  spec before = old @state()
+  spec is_valid = before.is_deciding(page) and before.has_room_along(route, page)
+  claim if is_valid { @state().is_consistent() }
+  claim not @pages.is_old(page)
+
+  (first, end) = @blocks_of(page)
+  proof if is_valid { reading_page_marks(before, page, first, end) }
+  @forwarding.add_table(page, @marks[first..end], route.start, route.jump)
+  @pages.renew(page)
+  @places = proof_only(@state().places_once_chosen(page))
+  proof if is_valid {
+    choosing_a_page(before, @state(), page, @marks[first..end], route)
+  }
+}
+
+fn Heap.density_of(self, live_words: Int) -> Density {
+  if live_words <= @pages.words_each / 2 { :sparse } else { :fuller }
+}
+
 // Finds room for a page's survivors, and adds to `work` for the objects that it has to read.
-fn Heap.set_aside(edit self, page: Int, live_words: Size, edit work: Int) -> Route? {
+fn Heap.set_aside(edit self, page: Int, live_words: Size, edit work: Int) -> Placement {
   proved require live_words > 0
   spec before = old @state()
   spec is_valid = before.is_deciding(page) and live_words == before.live_on(page)
@@ -124,14 +213,13 @@ fn Heap.set_aside(edit self, page: Int, live_words: Size, edit work: Int) -> Rou
     @state().is_deciding(page) and old work <= work <= old work + live_words
   }
 
-  claim if is_valid and result is some(route) { @state().has_room_along(route, page) }
+  claim if is_valid and result is :found(route) { @state().has_room_along(route, page) }
 
   proof if is_valid { cutting_at_the_start(before, page) }
-  if @carve_beside_survivors(live_words) is some(start) { return Route { start } }
-  density: Density = if live_words <= @pages.words_each / 2 { :sparse } else { :fuller }
+  if @carve_beside_survivors(live_words) is some(start) { return :found(Route { start }) }
+  density = @density_of(live_words)
   if not @policy.may_take_page_for(density, @pages, already_taken: @survivor_pages) {
-    @policy.note_passed_over(density)
-    return none
+    return :no_page_to_take
   }
 
   // No two fuller pages fit in one, so while room is short, the first objects fill the last page.
@@ -140,7 +228,7 @@ fn Heap.set_aside(edit self, page: Int, live_words: Size, edit work: Int) -> Rou
 
   // Every move has to win room, or cycles could go on for ever. A sparse page's always does.
   wasted = @survivors.room() - cut.words
-  if density is :fuller and 2 * wasted > @pages.words_each - live_words { return none }
+  if density is :fuller and 2 * wasted > @pages.words_each - live_words { return :too_wasteful }
 
   start = @survivors.next
   @survivor_pages += 1
@@ -151,7 +239,7 @@ fn Heap.set_aside(edit self, page: Int, live_words: Size, edit work: Int) -> Rou
     closing_a_page(before, @state(), before.page(rest), cut.words)
   }
 
-  Route { start, jump: Jump { from: cut.address, distance: rest - (start + cut.words) } }
+  :found(Route { start, jump: Jump { from: cut.address, distance: rest - (start + cut.words) } })
 }
 
 // Passes as many of a page's live objects as fit in `room`, which has to be too small for them all.

@@ -50,6 +50,12 @@ spec fn State.live_on(self, page: Int) -> Int {
   @live_before(page, @start(page) + @pages.words_each)
 }
 
+// Whether a page has this many live words, all at its start.
+spec fn State.has_packed(self, page: Int, live_words: Int) -> Bool {
+  live_words == @live_on(page)
+    and every word in @start(page)..@start(page) + live_words { is_set(@marks, word) }
+}
+
 spec fn State.has_page_marks(self, page: Int, marks: [u64]) -> Bool {
   start = @start(page)
   marks.size * bitmap.block_size == @pages.words_each
