@@ -212,7 +212,7 @@ fn Heap.pause_to_start_marking(edit self, starter: Starter) -> Int {
 }
 
 // Marks a reference's object, and returns the reference in the good color.
-inline fn Heap.trace(edit self, word: Int) -> Int {
+inline fn Heap.trace(edit self, word: Int, is_reported: Bool = true) -> Int {
   spec id = (old @state()).referent(word)
   spec is_valid = (old @state()).is_consistent()
     and old @phase is :marking
@@ -221,12 +221,13 @@ inline fn Heap.trace(edit self, word: Int) -> Int {
   claim only_roots_are_marked(old @marks, @marks, [result])
     and @unscanned.size <= old @unscanned.size + 1
 
-  address = @address_to_mark(word)
+  address = @address_to_mark(word, is_reported)
   @mark(address)
   tags.tagged(address, @good_color)
 }
 
-inline fn Heap.address_to_mark(edit self, word: Int) -> Int {
+// If the reference is stale, `is_reported` says whether it counts in `forwarded_by_marking`.
+inline fn Heap.address_to_mark(edit self, word: Int, is_reported: Bool = true) -> Int {
   spec before = old @state()
   spec id = before.referent(word)
   spec is_valid =
@@ -236,7 +237,7 @@ inline fn Heap.address_to_mark(edit self, word: Int) -> Int {
 
   proof if is_valid { following_a_word(before, word, id) }
   new_address = @forwarded(word) else return tags.address_of(word)
-  @totals.forwarded_by_marking += 1
+  if is_reported { @totals.forwarded_by_marking += 1 }
   new_address
 }
 
@@ -357,18 +358,22 @@ fn Heap.trace_batch(edit self, start: Size, end: Size) {
   }
 }
 
-inline fn Heap.trace_fields(edit self, start: Int, end: Int) {
+inline fn Heap.trace_fields(edit self, start: Int, end: Int, is_reported: Bool = true) {
   spec is_valid =
     (old @state()).is_scanned_up_to(start) and start <= end <= (old @state()).end_of_scan()
-  claim if is_valid { @state().is_scanned_up_to(end) }
+  claim if is_valid {
+    @state().is_scanned_up_to(end) and @state().keeps_hold(old @state())
+  }
 
   for position in start..end {
-    invariant if is_valid { @state().is_scanned_up_to(position) }
+    invariant if is_valid {
+      @state().is_scanned_up_to(position) and @state().keeps_hold(old @state())
+    }
 
     word = @words[position]
     proof if is_valid { scanning_a_field(@state(), position) }
     if not tags.needs_repair(word, @bad_mask) { continue }
-    traced = @trace(word)
+    traced = @trace(word, is_reported)
     spec before = @state()
     @words[position] = traced
     proof if is_valid { healing_while_scanning(before, @state(), position, traced) }
@@ -386,27 +391,7 @@ fn Heap.scan_copy(edit self, address: Int, references: Size) {
   claim @scanning == -1
 
   @scanning = proof_only(address)
-  for position in address + 1..address + 1 + references {
-    invariant if is_valid {
-      @state().is_scanned_up_to(position) and @state().keeps_hold(start)
-    }
-
-    word = @words[position]
-    proof if is_valid { scanning_a_field(@state(), position) }
-    if not tags.needs_repair(word, @bad_mask) { continue }
-    proof if is_valid {
-      following_a_word(@state(), word, @state().scanned_target(position))
-    }
-
-    target = @forwarded(word) else tags.address_of(word)
-    @mark(target)
-    spec before = @state()
-    @words[position] = tags.tagged(target, @good_color)
-    proof if is_valid {
-      healing_while_scanning(before, @state(), position, @words[position])
-    }
-  }
-
+  @trace_fields(address + 1, address + 1 + references, is_reported: false)
   spec scanned = @state()
   @scanning = proof_only(-1)
   proof if is_valid { ending_a_scan(scanned, @state()) }
