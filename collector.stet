@@ -173,6 +173,8 @@ fn Heap.pause_to_start_marking(edit self, starter: Starter) -> Int {
   claim if (old self).is_sound() and old @phase is :idle { @is_sound() }
   claim @has_roots_of(old self)
 
+  // This runs once in a cycle. In line, it would take registers from the loop of every step.
+  hint.no_inline()
   @phase = :marking
   @policy.begin_cycle(starter)
   @scanned_words = 0

@@ -11,6 +11,7 @@ part proofs/loads
 part proofs/marking, proofs/copying
 part proofs/selection, proofs/evacuation, proofs/promises
 
+import hint
 import ./parts/bitmap { count_between, is_set }
 import ./parts/forwarding { Forwarding, Jump }
 import ./parts/header
@@ -263,6 +264,8 @@ fn Heap.find_room(edit self, size: Size) -> Int fails AllocationError {
   claim if (old self).is_sound() { @follows(old self) }
   claim if (old self).is_sound() and succeeds { @state().is_vacant(result, size) }
 
+  // Few allocations come here, and the rest are quicker without this in line.
+  hint.no_inline()
   if @pages_to_allocate() == 0 {
     is_kept_back = @policy.keeps_room_beside_survivors(is_selecting: @phase is :selecting)
     if not is_kept_back and @carve_beside_survivors(size) is some(address) { return address }

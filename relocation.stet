@@ -98,11 +98,11 @@ fn Heap.verdict_on(self, page: Int, live_words: Int) -> Verdict {
 }
 
 // Where a page's marks start and end in `marks`.
-fn Heap.blocks_of(self, page: Int) -> (Int, Int) {
+inline fn Heap.blocks_of(self, page: Int) -> (Int, Int) {
   (@pages.start_of(page) / bitmap.block_size, @pages.start_of(page + 1) / bitmap.block_size)
 }
 
-fn Heap.live_words_on(self, page: Int) -> Int {
+inline fn Heap.live_words_on(self, page: Int) -> Int {
   claim if @state().is_deciding(page) { result == @state().live_on(page) }
 
   (first, end) = @blocks_of(page)
@@ -121,7 +121,7 @@ fn Heap.is_packed(self, page: Int, live_words: Int) -> Bool {
 }
 
 // Leaves a page's objects where they are, and is done with it for this cycle.
-fn Heap.settle_page(edit self, page: Int) {
+inline fn Heap.settle_page(edit self, page: Int) {
   spec before = old @state()
   spec live_words = before.live_on(page)
   spec room = before.pages.words_each - live_words
