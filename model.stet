@@ -9,6 +9,9 @@ part of healheap
 // The number in an empty field or root.
 const nobody = -1
 
+// No list in Stet has more items than this, so no heap has more words.
+const most_heap_words = 1 << 48
+
 spec data Object { references: [Int], values: [Int] }
 
 // Its roots are in the order of the heap's.
@@ -173,7 +176,7 @@ spec fn State.marks_only_roots_since(self, before: State) -> Bool {
 spec fn only_roots_are_marked(before: [u64], after: [u64], roots: [Int]) -> Bool {
   every word in 0..after.size * bitmap.block_size {
     is_set(after, word) == is_set(before, word)
-      or (is_set(after, word) and any root in roots { root / 8 == word })
+      or (is_set(after, word) and any root in roots { address_in(root) == word })
   }
 }
 
@@ -194,7 +197,7 @@ spec fn State.is_consistent(self) -> Bool {
 }
 
 spec fn State.has_shape(self) -> Bool {
-  @words.size <= 1 << 48
+  @words.size <= most_heap_words
     and @words.size == @start(@pages.count)
     and @marks.size * bitmap.block_size == @words.size
     and @forwarding.page_count() == @pages.count
@@ -220,6 +223,51 @@ spec fn State.has_phase(self) -> Bool {
 spec fn marking_color(cycles: Int) -> Color {
   if cycles % 2 == 0 { :marked_even } else { :marked_odd }
 }
+
+// Words. These read one apart from parts/tags.stet and parts/header.stet, and so check that code.
+
+// A reference is an address above a bit for each color.
+const color_count = 3
+const color_span = 1 << color_count
+const all_color_bits = color_span - 1
+
+// Every reference is below this, so it fits in the Int that the code tests the bits of.
+const reference_limit = most_heap_words * color_span
+
+spec fn address_in(word: Int) -> Int { word >> color_count }
+
+spec fn color_in(word: Int) -> Int { word % color_span }
+
+spec fn State.is_good(self, word: Int) -> Bool {
+  word == tags.null or color_in(word) == @good_color.bit
+}
+
+spec fn State.fails_bit_test(self, word: Int) -> Bool {
+  word & (all_color_bits ^ @good_color.bit) != 0
+}
+
+// Whether a reference has the address that its object had before the last relocation.
+spec fn State.is_stale(self, word: Int) -> Bool {
+  word & @stale_color.bit != 0 and @forwarding.covers(address_in(word))
+}
+
+// Where a reference's object is, or will be once it has moved.
+spec fn State.final_address(self, word: Int) -> Int {
+  if @is_stale(word) { @forwarding.destination_of(address_in(word)) } else { address_in(word) }
+}
+
+// Whether a load of a reference has to move its object first.
+spec fn State.needs_move(self, word: Int) -> Bool {
+  @is_stale(word) and @phase is :relocating and is_set(@marks, address_in(word))
+}
+
+// A header has its object's size in its upper half, and the number of references in its lower half.
+const half_word_bits = 32
+const lower_half = (1 << half_word_bits) - 1
+
+spec fn State.size_at(self, address: Int) -> Int { @word(address) >> half_word_bits }
+
+spec fn State.reference_count_at(self, address: Int) -> Int { @word(address) & lower_half }
 
 // Pages. One that's in use is undecided, being emptied or settled.
 
@@ -309,11 +357,11 @@ spec fn State.refers(self, word: Int, id: Int) -> Bool {
   if id == nobody { return word == tags.null }
   Place { is_kept, at, was, .. } = @place(id)
   if word == tags.word_for(at, @good_color) { return @is_ready(id) }
-  is_stale = was >= 0 and word == tags.word_for(was, @stale_color)
+  predates_move = was >= 0 and word == tags.word_for(was, @stale_color)
   is_kept and match @phase {
-    :marking => @is_undecided(@page(at)) and (is_stale or word == tags.word_for(at, :remapped))
+    :marking => @is_undecided(@page(at)) and (predates_move or word == tags.word_for(at, :remapped))
     :releasing | :selecting => false
-    :relocating | :idle => is_stale
+    :relocating | :idle => predates_move
   }
 }
 
@@ -390,8 +438,6 @@ spec fn State.is_tracked(self, id: Int) -> Bool {
 spec fn State.are_good(self, start: Int, end: Int) -> Bool {
   every position in start..end { @is_good(@word(position)) }
 }
-
-spec fn State.is_good(self, word: Int) -> Bool { word == tags.null or word % 8 == @good_color.bit }
 
 spec fn State.has_traced_roots(self) -> Bool {
   @phase is not :marking or every word in @roots { @is_good(word) }

@@ -12,8 +12,8 @@ spec fn State.has_repaired(self, word: Int, id: Int) -> Bool {
 
 // What the bit test says of a word that refers to the object `id`.
 spec fn State.is_read_right(self, word: Int, id: Int) -> Bool {
-  if not (0 <= word < 1 << 52) { return false }
-  is_doubted = word & (7 ^ @good_color.bit) != 0
+  if not (0 <= word < reference_limit) { return false }
+  is_doubted = @fails_bit_test(word)
   @refers(word, id)
     and is_doubted == not @is_good(word)
     and (word == tags.null) == (id == nobody)
@@ -24,8 +24,8 @@ proof fn testing_a_word(state: State, word: Int, id: Int) {
   require state.is_consistent() and state.refers(word, id)
   claim state.is_read_right(word, id)
 
-  prove 0 <= word < 1 << 52
-  prove (word & (7 ^ state.good_color.bit) != 0) == not state.is_good(word)
+  prove 0 <= word < reference_limit
+  prove state.fails_bit_test(word) == not state.is_good(word)
 
   if not state.is_good(word) {
     other = state.referent(word)
@@ -71,15 +71,13 @@ proof fn finding_an_object(state: State, id: Int) {
 // object is there yet.
 proof fn following_a_word(state: State, word: Int, id: Int) {
   spec place = state.place(id)
-  spec address = word >> 3
-  spec is_stale = word & state.stale_color.bit != 0 and state.forwarding.covers(address)
+  spec address = address_in(word)
 
   require state.is_consistent() and state.has_doubt_about(word, id)
 
   claim place.is_kept and state.id_at(place.at) == id and 0 <= address < state.words.size
-  claim place.to == if is_stale { state.forwarding.destination_of(address) } else { address }
-  claim (place.at != place.to)
-    == (is_stale and state.phase is :relocating and is_set(state.marks, address))
+  claim place.to == state.final_address(word)
+  claim (place.at != place.to) == state.needs_move(word)
   claim place.at == place.to or place.at == address
   claim state.phase is not :marking or state.is_undecided(state.page(place.at))
 

@@ -72,8 +72,8 @@ proof fn finding_an_unscanned_object(state: State, address: Int) {
     and is_set(state.marks, address)
     and state.is_undecided(state.page(address))
   claim 0 <= address < state.words.size
-  claim state.word(address) & 0xffff_ffff == state.object(id).references.size
-  claim state.word(address) >> 32 == state.place(id).size
+  claim state.reference_count_at(address) == state.object(id).references.size
+  claim state.size_at(address) == state.place(id).size
 
   reading_a_header(state, id)
 }

@@ -7,8 +7,8 @@ proof fn reading_a_header(state: State, id: Int) {
 
   require state.is_consistent() and place.is_kept
 
-  claim state.word(place.at) & 0xffff_ffff == state.object(id).references.size
-  claim state.word(place.at) >> 32 == place.size
+  claim state.reference_count_at(place.at) == state.object(id).references.size
+  claim state.size_at(place.at) == place.size
   claim place.size == 1 + state.object(id).references.size + state.object(id).values.size
   claim place.size <= state.pages.words_each
   claim 0 <= place.at and place.at + place.size <= state.words.size

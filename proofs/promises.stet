@@ -49,7 +49,7 @@ internal proof fn a_needed_table_is_held(heap: Heap, root: Root, fields: [Int], 
   spec id = heap.reached_by(root, fields)
   spec target = heap.model.reference(id, field)
   spec word = heap.state().word(heap.state().place(id).at + 1 + field)
-  spec address = word / 8
+  spec address = address_in(word)
   spec to = heap.state().place(target).to
 
   require heap.is_sound() and target != nobody
@@ -176,7 +176,10 @@ internal fn a_field_always_loads(edit heap: Heap, object: Ref, field: Size) -> R
   prove word == state.word(state.place(id).at + 1 + field)
   proof preparing_a_repair(state, word, state.model.reference(id, field))
   prove tags.needs_repair(word, heap.bad_mask) == not state.is_good(word)
-  proof if not state.is_good(word) { forwarding.every_word_has_a_page(heap.forwarding, word >> 3) }
+  proof if not state.is_good(word) {
+    forwarding.every_word_has_a_page(heap.forwarding, address_in(word))
+  }
+
   heap.load(object, field)
 }
 
@@ -196,8 +199,7 @@ internal fn a_root_always_loads(edit heap: Heap, root: Root) -> Ref? {
 
 proof fn preparing_a_repair(state: State, word: Int, id: Int) {
   spec place = state.place(id)
-  spec address = word >> 3
-  spec is_stale = word & state.stale_color.bit != 0 and state.forwarding.covers(address)
+  spec address = address_in(word)
 
   require state.is_consistent() and state.is_read_right(word, id)
 
@@ -206,9 +208,9 @@ proof fn preparing_a_repair(state: State, word: Int, id: Int) {
       and 0 <= place.to
       and place.size > 0
       and place.to + place.size <= state.words.size
-      and place.to == (if is_stale { state.forwarding.destination_of(address) } else { address })
-      and (not (is_stale and state.phase is :relocating and is_set(state.marks, address))
-        or (state.word(address) >> 32 == place.size and address + place.size <= state.words.size)))
+      and place.to == state.final_address(word)
+      and (not state.needs_move(word)
+        or (state.size_at(address) == place.size and address + place.size <= state.words.size)))
 
   if not state.is_good(word) {
     following_a_word(state, word, id)

@@ -193,7 +193,7 @@ proof fn cutting_at_the_start(state: State, page: Int) {
 
 // The first live word after a cut is a header, and there's another cut where its object ends.
 proof fn passing_an_object(state: State, page: Int, cut: Int, address: Int) {
-  spec size = state.word(address) >> 32
+  spec size = state.size_at(address)
 
   require state.is_deciding(page) and state.can_cut(page, cut)
   require state.live_before(page, cut) < state.live_on(page)
