@@ -367,7 +367,10 @@ inline fn Heap.trace_fields(edit self, start: Int, end: Int, is_reported: Bool =
     @state().is_scanned_up_to(end) and @state().keeps_hold(old @state())
   }
 
+  claim is_reported or @totals == old @totals
+
   for position in start..end {
+    invariant is_reported or @totals == old @totals
     invariant if is_valid {
       @state().is_scanned_up_to(position) and @state().keeps_hold(old @state())
     }

@@ -294,6 +294,7 @@ fn Heap.evacuate_next_object(edit self) -> Int {
   spec before = old @state()
   spec is_valid = (old self).is_sound() and old @phase is :relocating
   claim if is_valid { @is_sound() and 0 < result <= @pages.words_each }
+  claim if @policy.is_recovering { old @policy.is_recovering }
 
   page = @forwarding.held.get(@pages_emptied) else {
     @end_cycle()

@@ -155,6 +155,8 @@ fn Policy.wants_more_than(self, free_pages: Int) -> Bool {
 
 // `open_room` is the size of the largest object that fits without taking a free page.
 pub fn Policy.end_cycle(edit self, pages: Pages, live_words: Int, open_room: Int, turn: Int) {
+  claim if @is_recovering { old @is_recovering and @next_cycle is :due }
+
   @reserve = full_reserve(pages.count)
   @due_at_free_pages = @halfway_to_running_out(pages)
   match @passed_over {
