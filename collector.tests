@@ -1,6 +1,7 @@
 // Runs random operations and steps on a heap, and on a model in which nothing is moved or freed.
 
 import random
+import ./tests/helpers { take_step }
 
 data PlainObject { references: List<Int?>, values: List<Int> }
 
@@ -100,7 +101,7 @@ fn Trial.act(edit self) {
     15..=16 => if @allocate_copy() is some(copied) { @link(copied) }
     else => {
       budget = @rng.below(30)
-      work = if @rng.below(3) == 0 { @heap.paced_step(budget) } else { @heap.step(budget) }
+      work = take_step(edit @heap, budget, is_paced: @rng.below(3) == 0)
       expect work <= budget + max(2 * @heap.pages.words_each, @roots.size)
     }
   }

@@ -3,8 +3,8 @@
 import healheap { Heap }
 import random
 import ./helpers {
-  Kept, at_root, fill_with_records, have_their_numbers, incident, make_records, record, reserve_of,
-  step_until_rest,
+  Kept, at_root, capacity_of, fill_with_records, have_their_numbers, incident, make_records, record,
+  reserve_of, step_until_rest, take_step,
 }
 
 test "a full collection wins back the garbage in pages that are nine sixteenths live" {
@@ -143,7 +143,7 @@ type Budget = Int where 1 <= it <= 300
 data Plan { seed: Int, page_count: PageCount, wider: Doublings, shares: List<Percent> }
   where 1 <= shares.size <= 4
 
-type Center {
+type Drawn {
   heap: Heap,
   plan: Plan,
   page_count: Int,
@@ -152,32 +152,32 @@ type Center {
   rng: random.Rng,
 }
 
-fn Center.page_words(self) -> Int { 64 << @plan.wider }
+fn Drawn.page_words(self) -> Int { 64 << @plan.wider }
 
-fn Center.capacity(self) -> Int { (@page_count - 2) * @page_words() * 4 / 5 }
+fn Drawn.capacity(self) -> Int { capacity_of(@page_count, @page_words()) }
 
 // Opens every page that it may, with no refusal. An object takes up to one part in `parts` of one.
 // Each plan is also tried in a heap that's large enough to keep back more than a page.
-fn Center.new(plan: Plan, parts: Int) -> Center {
+fn Drawn.new(plan: Plan, parts: Int) -> Drawn {
   page_count = plan.page_count + each(0, 125)
   page_words = 64 << plan.wider
   heap = Heap(page_count, page_words)
-  var center = Center { heap, plan, page_count, rng: random.new(plan.seed) }
-  while center.heap.report().free_pages > reserve_of(page_count) {
-    pages_used = page_count - center.heap.report().free_pages
+  var drawn = Drawn { heap, plan, page_count, rng: random.new(plan.seed) }
+  while drawn.heap.report().free_pages > reserve_of(page_count) {
+    pages_used = page_count - drawn.heap.report().free_pages
     share = plan.shares[pages_used * plan.shares.size / page_count]
-    size = center.rng.between(2, page_words / parts)
-    object = center.heap.allocate(0, size - 1)
-    if center.rng.below(100) >= share { continue }
-    center.heap.set_value(object, 0, center.kept.size)
-    center.kept.push(Kept { root: center.heap.add_root(object), number: center.kept.size })
-    center.live_words += size
+    size = drawn.rng.between(2, page_words / parts)
+    object = drawn.heap.allocate(0, size - 1)
+    if drawn.rng.below(100) >= share { continue }
+    drawn.heap.set_value(object, 0, drawn.kept.size)
+    drawn.kept.push(Kept { root: drawn.heap.add_root(object), number: drawn.kept.size })
+    drawn.live_words += size
   }
 
-  center
+  drawn
 }
 
-fn Center.drop_down_to(edit self, live_words: Int) {
+fn Drawn.drop_down_to(edit self, live_words: Int) {
   while @live_words > live_words {
     root = @kept.swap_remove(@rng.below(@kept.size)).root
     @live_words -= 1 + @heap.value_count(at_root(edit @heap, root))
@@ -185,20 +185,20 @@ fn Center.drop_down_to(edit self, live_words: Int) {
   }
 }
 
-fn Center.run_out(edit self) {
+fn Drawn.run_out(edit self) {
   loop {
     _ = @heap.allocate(0, @rng.below(@page_words())) catch _ { return }
   }
 }
 
 // The collector may be anywhere in its work, and may have marked some of what's then dropped.
-fn center_within_capacity(plan: Plan, has_run_out: Bool) -> Center {
-  var center = Center(plan, parts: 16)
-  if center.rng.below(2) == 0 { center.drop_down_to(center.capacity()) }
-  if has_run_out { center.run_out() }
-  _ = center.heap.step(center.rng.below(1 << center.rng.below(14)))
-  center.drop_down_to(center.capacity())
-  center
+fn Drawn.within_capacity(plan: Plan, has_run_out: Bool) -> Drawn {
+  var drawn = Drawn(plan, parts: 16)
+  if drawn.rng.below(2) == 0 { drawn.drop_down_to(drawn.capacity()) }
+  if has_run_out { drawn.run_out() }
+  _ = drawn.heap.step(drawn.rng.below(1 << drawn.rng.below(14)))
+  drawn.drop_down_to(drawn.capacity())
+  drawn
 }
 
 test "within the capacity, any full collection makes room for a page" (
@@ -206,17 +206,17 @@ test "within the capacity, any full collection makes room for a page" (
   has_run_out: Bool,
 ) {
   set_time_limit(120s)
-  var center = center_within_capacity(plan, has_run_out)
+  var drawn = Drawn.within_capacity(plan, has_run_out)
   for _ in 0..3 {
-    center.heap.collect()
-    expect center.heap.report().live_words == center.live_words
-    expect center.heap.allocate(0, center.page_words() - 1) succeeds
+    drawn.heap.collect()
+    expect drawn.heap.report().live_words == drawn.live_words
+    expect drawn.heap.allocate(0, drawn.page_words() - 1) succeeds
   }
 
-  expect have_their_numbers(edit center.heap, center.kept)
+  expect have_their_numbers(edit drawn.heap, drawn.kept)
 }
 
-fn Center.fill_to_capacity(edit self) {
+fn Drawn.fill_to_capacity(edit self) {
   var room = @capacity() - @live_words
   largest = @page_words() / 16
   while room > 0 {
@@ -228,15 +228,11 @@ fn Center.fill_to_capacity(edit self) {
 
 test "one that follows a refusal makes room up to the capacity" (plan: Plan, has_run_out: Bool) {
   set_time_limit(120s)
-  var center = center_within_capacity(plan, has_run_out)
-  center.run_out()
-  center.heap.collect()
-  expect center.fill_to_capacity() succeeds
-  expect have_their_numbers(edit center.heap, center.kept)
-}
-
-fn Center.step(edit self, budget: Int, is_paced: Bool) -> Int {
-  if is_paced { @heap.paced_step(budget) } else { @heap.step(budget) }
+  var drawn = Drawn.within_capacity(plan, has_run_out)
+  drawn.run_out()
+  drawn.heap.collect()
+  expect drawn.fill_to_capacity() succeeds
+  expect have_their_numbers(edit drawn.heap, drawn.kept)
 }
 
 // The last refusal may come anywhere in a cycle, and that cycle may have marked what's then
@@ -249,18 +245,18 @@ test "so do steps, by the time that they come to rest" (
   percent_of_capacity: Percent,
 ) {
   set_time_limit(120s)
-  var center = Center(plan, parts: 16)
-  for _ in 0..center.rng.below(3) {
-    if center.rng.below(2) == 0 { center.run_out() } else { center.heap.start_cycle() }
-    _ = center.heap.step(center.rng.below(1 << center.rng.below(14)))
+  var drawn = Drawn(plan, parts: 16)
+  for _ in 0..drawn.rng.below(3) {
+    if drawn.rng.below(2) == 0 { drawn.run_out() } else { drawn.heap.start_cycle() }
+    _ = drawn.heap.step(drawn.rng.below(1 << drawn.rng.below(14)))
   }
 
-  center.run_out()
-  if starts_cycle { center.heap.start_cycle() }
-  center.drop_down_to(center.capacity() * percent_of_capacity / 100)
-  while center.step(budget, is_paced) > 0 {}
-  expect center.fill_to_capacity() succeeds
-  expect have_their_numbers(edit center.heap, center.kept)
+  drawn.run_out()
+  if starts_cycle { drawn.heap.start_cycle() }
+  drawn.drop_down_to(drawn.capacity() * percent_of_capacity / 100)
+  while take_step(edit drawn.heap, budget, is_paced) > 0 {}
+  expect drawn.fill_to_capacity() succeeds
+  expect have_their_numbers(edit drawn.heap, drawn.kept)
 }
 
 type LivePages = Int where 1 <= it <= 8
@@ -278,12 +274,12 @@ test "they do even if the cycle that saw the refusal wins room for it, and no mo
   heap.start_cycle()
   expect record(edit heap) fails :out_of_memory
   for dropped in kept { heap.remove_root(dropped.root) }
-  while (if is_paced { heap.paced_step(budget) } else { heap.step(budget) }) > 0 {}
-  for _ in 0..(page_count - 2) * 64 * 4 / 5 / 4 { expect record(edit heap) succeeds }
+  while take_step(edit heap, budget, is_paced) > 0 {}
+  for _ in 0..capacity_of(page_count, 64) / 4 { expect record(edit heap) succeeds }
 }
 
 // The first cycles may win a sixteenth of a page each, but then the free pages grow by a share.
-fn Center.most_cycles(self) -> Int { 16 * @page_count.bit_width() }
+fn Drawn.most_cycles(self) -> Int { 16 * @page_count.bit_width() }
 
 test "steps get a heap at its capacity back to taking records, and keep it going" (
   plan: Plan,
@@ -291,22 +287,22 @@ test "steps get a heap at its capacity back to taking records, and keep it going
   is_paced: Bool,
 ) {
   set_time_limit(120s)
-  var center = center_within_capacity(plan, has_run_out: true)
-  center.run_out()
-  desk = center.heap.add_root(none)
-  var taken = 0, cycles_when_taken = center.heap.report().totals.cycles
-  while taken < center.page_words() {
+  var drawn = Drawn.within_capacity(plan, has_run_out: true)
+  drawn.run_out()
+  desk = drawn.heap.add_root(none)
+  var taken = 0, cycles_when_taken = drawn.heap.report().totals.cycles
+  while taken < drawn.page_words() {
     {
-      center.heap.store_root(desk, record(edit center.heap))
+      drawn.heap.store_root(desk, record(edit drawn.heap))
       taken += 1
-      cycles_when_taken = center.heap.report().totals.cycles
+      cycles_when_taken = drawn.heap.report().totals.cycles
     } catch _ {}
 
-    expect center.heap.report().totals.cycles - cycles_when_taken <= center.most_cycles()
-    _ = center.step(budget, is_paced)
+    expect drawn.heap.report().totals.cycles - cycles_when_taken <= drawn.most_cycles()
+    _ = take_step(edit drawn.heap, budget, is_paced)
   }
 
-  expect have_their_numbers(edit center.heap, center.kept)
+  expect have_their_numbers(edit drawn.heap, drawn.kept)
 }
 
 type Parts = Int where 1 <= it <= 16
@@ -317,12 +313,12 @@ test "one full collection makes room in a heap that's half live, with objects of
   has_run_out: Bool,
 ) {
   set_time_limit(120s)
-  var center = Center(plan, parts)
-  center.drop_down_to((center.page_count - 2) * center.page_words() / 2)
-  if has_run_out { center.run_out() }
-  center.heap.collect()
-  expect center.heap.allocate(0, center.page_words() - 1) succeeds
-  expect have_their_numbers(edit center.heap, center.kept)
+  var drawn = Drawn(plan, parts)
+  drawn.drop_down_to((drawn.page_count - 2) * drawn.page_words() / 2)
+  if has_run_out { drawn.run_out() }
+  drawn.heap.collect()
+  expect drawn.heap.allocate(0, drawn.page_words() - 1) succeeds
+  expect have_their_numbers(edit drawn.heap, drawn.kept)
 }
 
 test "however full a heap is, a full collection ends, and steps come to rest" (
@@ -331,15 +327,15 @@ test "however full a heap is, a full collection ends, and steps come to rest" (
   budget: Budget,
 ) {
   set_time_limit(120s)
-  var center = Center(plan, parts)
-  center.run_out()
+  var drawn = Drawn(plan, parts)
+  drawn.run_out()
   match each("collect", "step", "paced_step") {
-    "collect" => center.heap.collect()
-    kind => while center.step(budget, is_paced: kind == "paced_step") > 0 {
-      expect center.heap.report().totals.cycles <= center.most_cycles()
+    "collect" => drawn.heap.collect()
+    kind => while take_step(edit drawn.heap, budget, is_paced: kind == "paced_step") > 0 {
+      expect drawn.heap.report().totals.cycles <= drawn.most_cycles()
     }
   }
 
-  expect center.heap.report().totals.cycles <= center.most_cycles()
-  expect center.heap.step(budget) == 0 and have_their_numbers(edit center.heap, center.kept)
+  expect drawn.heap.report().totals.cycles <= drawn.most_cycles()
+  expect drawn.heap.step(budget) == 0 and have_their_numbers(edit drawn.heap, drawn.kept)
 }

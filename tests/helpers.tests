@@ -39,6 +39,10 @@ pub fn chain(edit heap: Heap, count: Int, gap: Int = 0) -> Root {
   root
 }
 
+pub fn take_step(edit heap: Heap, budget: Int, is_paced: Bool) -> Int {
+  if is_paced { heap.paced_step(budget) } else { heap.step(budget) }
+}
+
 pub fn step_until(edit heap: Heap, phase: Phase) {
   while heap.report().phase != phase { expect heap.step(1) > 0 }
 }
@@ -57,6 +61,11 @@ pub fn fill_with_garbage(edit heap: Heap) {
 // The pages that a new heap keeps back.
 pub fn reserve_of(page_count: Int) -> Int {
   if page_count < 128 { 1 } else { page_count / 32 }
+}
+
+// The README's formula, in words.
+pub fn capacity_of(page_count: Int, page_words: Int) -> Int {
+  (page_count - 2) * page_words * 4 / 5
 }
 
 // A record takes 4 words.

@@ -1,63 +1,49 @@
 // A heap that has once run out of room has to get back to normal, while dispatchers keep asking.
 
 import healheap { Heap, Root }
-import random
-import ./helpers { chain, page_record, reserve_of, step_until }
+import ./center { Center, Stock }
+import ./helpers { chain, page_record, reserve_of, step_until, take_step }
 
-const page_words = 512
-const shelf_size = 31
-
-// Its incidents are replaced at random, so pages are seldom empty and room has to come from moves.
-type Center { heap: Heap, shelves: List<Root>, incident_size: Int, rng: random.Rng }
-
-fn Center.new(seed: Int, page_count: Int, percent_live: Int, incident_size: Int) -> Center {
-  var heap = Heap(page_count, page_words)
-  live_words = page_count * page_words * percent_live / 100
-  shelves = List.filled_by(live_words / (1 + shelf_size * (1 + incident_size)), _ => {
-    shelf = heap.allocate(references: shelf_size, values: 0)
-    for field in 0..shelf_size {
-      heap.store(shelf, field, heap.allocate(incident_size - 1, 0))
-    }
-
-    heap.add_root(shelf)
-  })
-
-  Center { heap, shelves, incident_size, rng: random.new(seed) }
-}
-
-// Returns false if there was no room for the new one.
-fn Center.replace_incident(edit self) -> Bool {
-  incident = @heap.allocate(@incident_size - 1, 0) catch _ { return false }
-  shelf = @heap.load_root(@shelves[@rng.below(@shelves.size)]) else panic("each root has a shelf")
-  @heap.store(shelf, @rng.below(shelf_size), incident)
-  true
+// Has as many full shelves as fit in that share of the heap.
+fn stocked_center(seed: Int, page_count: Int, percent_live: Int, incident_size: Int) -> Center {
+  page_words = 512
+  shelf_size = 31
+  shelf_words = 1 + shelf_size * (1 + incident_size)
+  shelves = page_count * page_words * percent_live / 100 / shelf_words
+  sizes = (incident_size, incident_size)
+  stock = Stock { words: shelves * shelf_words, shelf_size, sizes, has_references: true }
+  Center(seed, Heap(page_count, page_words), stock)
 }
 
 // Calls come in, with no time for steps, until one is refused.
-fn Center.surge(edit self) {
-  while @replace_incident() {}
+fn surge(edit center: Center) {
+  before = center.refusals()
+  while center.refusals() == before { _ = center.replace_record() }
 }
 
-// Steps as the README advises for this many cycles, and returns how many incidents were refused.
-fn Center.refusals_in(edit self, cycles: Int) -> Int {
-  end = @heap.report().totals.cycles + cycles
-  var refusals = 0
-  while @heap.report().totals.cycles < end {
-    if not @replace_incident() { refusals += 1 }
-    _ = @heap.step(8 * @incident_size)
+// Replaces a record, and returns the work of a step with the README's budget.
+fn replace_and_step(edit center: Center) -> Int {
+  size = center.replace_record()
+  center.heap.step(8 * size)
+}
+
+fn refusals_in(edit center: Center, cycles: Int) -> Int {
+  before = center.heap.report()
+  while center.heap.report().totals.cycles < before.totals.cycles + cycles {
+    _ = replace_and_step(edit center)
   }
 
-  refusals
+  center.refusals() - before.refusals
 }
 
 test "a heap that's a third live takes every incident again, some cycles after a surge" {
   set_time_limit(120s)
-  var center = Center(seed: 1, page_count: 1024, percent_live: 33, incident_size: 4)
-  expect center.refusals_in(cycles: 4) == 0
+  var center = stocked_center(seed: 1, page_count: 1024, percent_live: 33, incident_size: 4)
+  expect refusals_in(edit center, cycles: 4) == 0
 
-  center.surge()
-  _ = center.refusals_in(cycles: 20)
-  expect center.refusals_in(cycles: 4) == 0
+  surge(edit center)
+  _ = refusals_in(edit center, cycles: 20)
+  expect refusals_in(edit center, cycles: 4) == 0
 }
 
 type ManyPages = Int where 128 <= it <= 512
@@ -74,10 +60,10 @@ test "steps get any heap that's at most a third live over a surge" (
   incident_size: IncidentSize,
 ) {
   set_time_limit(120s)
-  var center = Center(seed, page_count, percent_live, incident_size)
-  center.surge()
-  _ = center.refusals_in(cycles_to_recover(page_count))
-  expect center.refusals_in(cycles: 4) == 0
+  var center = stocked_center(seed, page_count, percent_live, incident_size)
+  surge(edit center)
+  _ = refusals_in(edit center, cycles_to_recover(page_count))
+  expect refusals_in(edit center, cycles: 4) == 0
 }
 
 // A run of full pages of 64 words, each of which has this many live ones, first or last.
@@ -225,7 +211,7 @@ fn cycles_until_taken(edit heap: Heap, size: Int, is_paced: Bool) -> Int {
   before = heap.report().totals.cycles
   loop {
     _ = heap.allocate(0, size - 1) catch _ {
-      _ = if is_paced { heap.paced_step(100) } else { heap.step(100) }
+      _ = take_step(edit heap, 100, is_paced)
       continue
     }
 
@@ -306,16 +292,13 @@ test "a wait that's cut short doesn't make the next one longer" {
 
 // Pages grow fit to empty faster than these steps empty them.
 test "a busy heap goes back to resting between cycles, some time after a surge" {
-  var center = Center(seed: 1, page_count: 120, percent_live: 45, incident_size: 8)
-  center.surge()
-  _ = center.refusals_in(cycles: 40)
+  var center = stocked_center(seed: 1, page_count: 120, percent_live: 45, incident_size: 8)
+  surge(edit center)
+  _ = refusals_in(edit center, cycles: 40)
+  refusals = center.refusals()
   var rests = 0
-  for _ in 0..10_000 {
-    expect center.replace_incident()
-    rests += Int(center.heap.step(8 * 8) == 0)
-  }
-
-  expect rests > 2000
+  for _ in 0..10_000 { rests += Int(replace_and_step(edit center) == 0) }
+  expect center.refusals() == refusals and rests > 2000
 }
 
 test "one cycle answers a refusal, and one that start_cycle begins doesn't count as that" {
