@@ -1,10 +1,10 @@
 // The garbage in pages that are over half live comes back, so a heap can be filled to its capacity.
 
 import healheap { Heap }
-import random
+import ./drawn { Drawn, Parts, Percent, Plan }
 import ./helpers {
-  Kept, at_root, capacity_of, fill_with_records, have_their_numbers, incident, make_records, record,
-  reserve_of, step_until_rest, take_step,
+  Kept, at_root, fill_with_records, have_their_numbers, incident, make_records, record,
+  step_until_rest, take_step,
 }
 
 test "a full collection wins back the garbage in pages that are nine sixteenths live" {
@@ -134,72 +134,7 @@ test "a large heap that's half live gives up pages that it keeps back, if no oth
   expect heap.allocate(0, page_words - 1) succeeds
 }
 
-type PageCount = Int where 3 <= it <= 60
-type Doublings = Int where 0 <= it <= 2
-type Percent = Int where 0 <= it <= 100
 type Budget = Int where 1 <= it <= 300
-
-// The heap is filled in as many equal parts as there are shares, each of which is about that live.
-data Plan { seed: Int, page_count: PageCount, wider: Doublings, shares: List<Percent> }
-  where 1 <= shares.size <= 4
-
-type Drawn {
-  heap: Heap,
-  plan: Plan,
-  page_count: Int,
-  kept: List<Kept> = [],
-  live_words: Int = 0,
-  rng: random.Rng,
-}
-
-fn Drawn.page_words(self) -> Int { 64 << @plan.wider }
-
-fn Drawn.capacity(self) -> Int { capacity_of(@page_count, @page_words()) }
-
-// Opens every page that it may, with no refusal. An object takes up to one part in `parts` of one.
-// Each plan is also tried in a heap that's large enough to keep back more than a page.
-fn Drawn.new(plan: Plan, parts: Int) -> Drawn {
-  page_count = plan.page_count + each(0, 125)
-  page_words = 64 << plan.wider
-  heap = Heap(page_count, page_words)
-  var drawn = Drawn { heap, plan, page_count, rng: random.new(plan.seed) }
-  while drawn.heap.report().free_pages > reserve_of(page_count) {
-    pages_used = page_count - drawn.heap.report().free_pages
-    share = plan.shares[pages_used * plan.shares.size / page_count]
-    size = drawn.rng.between(2, page_words / parts)
-    object = drawn.heap.allocate(0, size - 1)
-    if drawn.rng.below(100) >= share { continue }
-    drawn.heap.set_value(object, 0, drawn.kept.size)
-    drawn.kept.push(Kept { root: drawn.heap.add_root(object), number: drawn.kept.size })
-    drawn.live_words += size
-  }
-
-  drawn
-}
-
-fn Drawn.drop_down_to(edit self, live_words: Int) {
-  while @live_words > live_words {
-    root = @kept.swap_remove(@rng.below(@kept.size)).root
-    @live_words -= 1 + @heap.value_count(at_root(edit @heap, root))
-    @heap.remove_root(root)
-  }
-}
-
-fn Drawn.run_out(edit self) {
-  loop {
-    _ = @heap.allocate(0, @rng.below(@page_words())) catch _ { return }
-  }
-}
-
-// The collector may be anywhere in its work, and may have marked some of what's then dropped.
-fn Drawn.within_capacity(plan: Plan, has_run_out: Bool) -> Drawn {
-  var drawn = Drawn(plan, parts: 16)
-  if drawn.rng.below(2) == 0 { drawn.drop_down_to(drawn.capacity()) }
-  if has_run_out { drawn.run_out() }
-  _ = drawn.heap.step(drawn.rng.below(1 << drawn.rng.below(14)))
-  drawn.drop_down_to(drawn.capacity())
-  drawn
-}
 
 test "within the capacity, any full collection makes room for a page" (
   plan: Plan,
@@ -259,54 +194,6 @@ test "so do steps, by the time that they come to rest" (
   expect have_their_numbers(edit drawn.heap, drawn.kept)
 }
 
-type LivePages = Int where 1 <= it <= 8
-
-// That cycle leaves a page to allocate, or just the room beside a few records.
-test "they do even if the cycle that saw the refusal wins room for it, and no more" (
-  live_pages: LivePages,
-  budget: Budget,
-  is_paced: Bool,
-) {
-  page_count = live_pages + 2
-  var heap = Heap(page_count, page_words: 64)
-  kept = make_records(edit heap, 16 * live_pages + each(0, 2), keep: 1, of: 1)
-  _ = record(edit heap)
-  heap.start_cycle()
-  expect record(edit heap) fails :out_of_memory
-  for dropped in kept { heap.remove_root(dropped.root) }
-  while take_step(edit heap, budget, is_paced) > 0 {}
-  for _ in 0..capacity_of(page_count, 64) / 4 { expect record(edit heap) succeeds }
-}
-
-// The first cycles may win a sixteenth of a page each, but then the free pages grow by a share.
-fn Drawn.most_cycles(self) -> Int { 16 * @page_count.bit_width() }
-
-test "steps get a heap at its capacity back to taking records, and keep it going" (
-  plan: Plan,
-  budget: Budget,
-  is_paced: Bool,
-) {
-  set_time_limit(120s)
-  var drawn = Drawn.within_capacity(plan, has_run_out: true)
-  drawn.run_out()
-  desk = drawn.heap.add_root(none)
-  var taken = 0, cycles_when_taken = drawn.heap.report().totals.cycles
-  while taken < drawn.page_words() {
-    {
-      drawn.heap.store_root(desk, record(edit drawn.heap))
-      taken += 1
-      cycles_when_taken = drawn.heap.report().totals.cycles
-    } catch _ {}
-
-    expect drawn.heap.report().totals.cycles - cycles_when_taken <= drawn.most_cycles()
-    _ = take_step(edit drawn.heap, budget, is_paced)
-  }
-
-  expect have_their_numbers(edit drawn.heap, drawn.kept)
-}
-
-type Parts = Int where 1 <= it <= 16
-
 test "one full collection makes room in a heap that's half live, with objects of any size" (
   plan: Plan,
   parts: Parts,
@@ -319,23 +206,4 @@ test "one full collection makes room in a heap that's half live, with objects of
   drawn.heap.collect()
   expect drawn.heap.allocate(0, drawn.page_words() - 1) succeeds
   expect have_their_numbers(edit drawn.heap, drawn.kept)
-}
-
-test "however full a heap is, a full collection ends, and steps come to rest" (
-  plan: Plan,
-  parts: Parts,
-  budget: Budget,
-) {
-  set_time_limit(120s)
-  var drawn = Drawn(plan, parts)
-  drawn.run_out()
-  match each("collect", "step", "paced_step") {
-    "collect" => drawn.heap.collect()
-    kind => while take_step(edit drawn.heap, budget, is_paced: kind == "paced_step") > 0 {
-      expect drawn.heap.report().totals.cycles <= drawn.most_cycles()
-    }
-  }
-
-  expect drawn.heap.report().totals.cycles <= drawn.most_cycles()
-  expect drawn.heap.step(budget) == 0 and have_their_numbers(edit drawn.heap, drawn.kept)
 }

@@ -1,8 +1,9 @@
-// The README's advice on a paced step's limit has to keep a heap that's at its capacity going.
+// The README's advice on a paced step's limit, and on a step's budget, has to keep a heap going.
 
 import healheap { Heap }
+import random
 import ./center { Center, Stock }
-import ./helpers { capacity_of }
+import ./helpers { capacity_of, incident }
 
 fn advised_limit(words_allocated: Int) -> Int { 150 * words_allocated }
 
@@ -56,4 +57,19 @@ test "in a smaller heap, it refuses no more than the README says" {
   var center = center_at_capacity(1, page_count, 4096, sizes, has_references: true)
   operations = 5 * page_count * 4096 / sizes.1
   expect 100 * refusals_in(edit center, operations) <= most_in_100 * operations
+}
+
+// Incidents die in a random order, so pages are seldom empty and room has to come from moves.
+test "steps of 8 words for each one allocated keep up with a heap that's a third live" (seed: Int) {
+  set_time_limit(120s)
+  var heap = Heap(96, page_words: 256), rng = random.new(seed)
+  roots = List.filled_by(32, _ => heap.add_root(none))
+  for root in roots { heap.store_root(root, heap.allocate(31, 0)) }
+  for number in 0..20_000 {
+    shelf = heap.load_root(roots[rng.below(32)]) else panic("each root has a shelf")
+    heap.store(shelf, rng.below(31), incident(edit heap, number, size: 7))
+    _ = heap.step(8 * 7)
+  }
+
+  expect heap.report().totals.cycles > 10
 }

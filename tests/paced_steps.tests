@@ -1,36 +1,7 @@
+// How much work a paced step does. limits.tests has the advice on its limit.
+
 import healheap { Heap }
-import ./helpers { at_root, fill_with_records, have_their_numbers, make_records, record }
-
-test "paced steps get a heap that's three quarters live back to taking every record" {
-  var heap = Heap(100, page_words: 64)
-  kept = fill_with_records(edit heap, keep: 3, of: 4)
-  desks = [kept[0].root, heap.add_root(at_root(edit heap, kept[0].root))]
-  for round in 0..20_000 {
-    _ = record(edit heap) catch :out_of_memory { expect round < 15_000 }
-    for desk in desks {
-      object = at_root(edit heap, desk)
-      heap.set_value(object, 1, heap.value(object, 1) + 1)
-    }
-
-    _ = heap.paced_step(1000)
-  }
-
-  first = at_root(edit heap, desks[0])
-  expect first == at_root(edit heap, desks[1]) and heap.value(first, 1) == 40_000
-  expect kept.size == 1188 and have_their_numbers(edit heap, kept)
-}
-
-test "paced steps come to rest in a heap that's all live" {
-  var heap = Heap(100, page_words: 64)
-  _ = fill_with_records(edit heap, keep: 1, of: 1)
-  heap.collect()
-  expect heap.report().live_words == 6336
-  expect record(edit heap) fails :out_of_memory
-  expect heap.report().refusals == 2
-
-  for _ in 0..5 { _ = heap.paced_step(1000) }
-  for _ in 0..100 { expect heap.paced_step(1000) == 0 }
-}
+import ./helpers { fill_with_records, make_records, record }
 
 test "paced steps do nothing until a cycle starts, and then finish it with no allocation" {
   var heap = Heap(100, page_words: 64)

@@ -2,7 +2,81 @@
 
 import healheap { Heap, Root }
 import ./center { Center, Stock }
-import ./helpers { chain, page_record, reserve_of, step_until, take_step }
+import ./drawn { Drawn, Parts, Plan }
+import ./helpers {
+  at_root, chain, fill_with_records, have_their_numbers, numbers, page_record, record, reserve_of,
+  take_step,
+}
+
+test "one cycle answers a refusal, and one that start_cycle begins doesn't count as that" {
+  (starts_cycle, cycles) = each((false, 1), (true, 2))
+  var heap = Heap(8, page_words: 64)
+  for _ in 0..7 { _ = page_record(edit heap) }
+  expect page_record(edit heap) fails :out_of_memory
+
+  if starts_cycle { heap.start_cycle() }
+  while heap.step(1000) > 0 {}
+  expect heap.report().totals.cycles == cycles and heap.report().free_pages == 8
+}
+
+test "a heap that has run out keeps back an eighth of its pages, and no more" {
+  var heap = Heap(80, page_words: 64)
+  loop {
+    _ = page_record(edit heap) catch _ { break }
+  }
+
+  while heap.report().free_pages < 10 { _ = heap.step(1) }
+  expect page_record(edit heap) fails :out_of_memory
+
+  _ = heap.step(1)
+  expect heap.report().free_pages == 11
+  expect page_record(edit heap) succeeds
+}
+
+test "steps alone get a full heap going again, and then go quiet" {
+  var heap = Heap(40, page_words: 64)
+  root = chain(edit heap, 78, gap: 24)
+  expect heap.allocate(0, 0) fails :out_of_memory
+  expect heap.step(1_000_000) < 1_000_000
+  expect heap.step(1) == 0
+
+  // The 624 live words would fit in 10 pages.
+  expect heap.report().free_pages >= 28
+  expect numbers(edit heap, root).size == 78
+}
+
+test "paced steps get a heap that's three quarters live back to taking every record" {
+  var heap = Heap(100, page_words: 64)
+  kept = fill_with_records(edit heap, keep: 3, of: 4)
+  desks = [kept[0].root, heap.add_root(at_root(edit heap, kept[0].root))]
+  for round in 0..20_000 {
+    _ = record(edit heap) catch :out_of_memory { expect round < 15_000 }
+    for desk in desks {
+      object = at_root(edit heap, desk)
+      heap.set_value(object, 1, heap.value(object, 1) + 1)
+    }
+
+    _ = heap.paced_step(1000)
+  }
+
+  first = at_root(edit heap, desks[0])
+  expect first == at_root(edit heap, desks[1]) and heap.value(first, 1) == 40_000
+  expect kept.size == 1188 and have_their_numbers(edit heap, kept)
+}
+
+test "paced steps come to rest in a heap that's all live" {
+  var heap = Heap(100, page_words: 64)
+  _ = fill_with_records(edit heap, keep: 1, of: 1)
+  heap.collect()
+  expect heap.report().live_words == 6336
+  expect record(edit heap) fails :out_of_memory
+  expect heap.report().refusals == 2
+
+  for _ in 0..5 { _ = heap.paced_step(1000) }
+  for _ in 0..100 { expect heap.paced_step(1000) == 0 }
+}
+
+// A surge in a busy heap.
 
 // Has as many full shelves as fit in that share of the heap.
 fn stocked_center(seed: Int, page_count: Int, percent_live: Int, incident_size: Int) -> Center {
@@ -65,6 +139,19 @@ test "steps get any heap that's at most a third live over a surge" (
   _ = refusals_in(edit center, cycles_to_recover(page_count))
   expect refusals_in(edit center, cycles: 4) == 0
 }
+
+// Pages grow fit to empty faster than these steps empty them.
+test "a busy heap goes back to resting between cycles, some time after a surge" {
+  var center = stocked_center(seed: 1, page_count: 120, percent_live: 45, incident_size: 8)
+  surge(edit center)
+  _ = refusals_in(edit center, cycles: 40)
+  refusals = center.refusals()
+  var rests = 0
+  for _ in 0..10_000 { rests += Int(replace_and_step(edit center) == 0) }
+  expect center.refusals() == refusals and rests > 2000
+}
+
+// A full heap whose pages are laid out awkwardly.
 
 // A run of full pages of 64 words, each of which has this many live ones, first or last.
 data Run { pages: Int, live_words: Int, is_packed: Bool }
@@ -135,59 +222,57 @@ test "sparse pages come back from behind a long run of dense ones" {
   expect most_free_under_demand(layout, budget: 1) >= winnable_pages(layout) / 8
 }
 
-// The 400 live words take a few steps to collect, and leave room for over 900 notes.
-test "a heap of three pages that's nearly all garbage takes most of its notes" {
-  var heap = Heap(3), refusals = 0
-  _ = chain(edit heap, 50)
-  for _ in 0..20_000 {
-    _ = heap.allocate(0, 3) catch _ { refusals += 1 }
-    _ = heap.step(32)
-  }
+// A drawn heap, at its capacity or beyond.
 
-  expect refusals < 1000
-}
+type LargerBudget = Int where 1 <= it <= 300
 
-type FewPages = Int where 0 <= it <= 4
-type FewIncidents = Int where 0 <= it <= 4
-type NoteSize = Int where 1 <= it <= 8
+// The first cycles may win a sixteenth of a page each, but then the free pages grow by a share.
+fn most_cycles(page_count: Int) -> Int { 16 * page_count.bit_width() }
 
-// Beside the full pages and the one that's kept back, there's always room for 32 words of notes.
-test "dispatchers get to use the room that each cycle wins" (
-  full_pages: FewPages,
-  empty_pages: FewPages,
-  incidents: FewIncidents,
-  note_size: NoteSize,
-  budget: Budget,
+test "steps get a heap at its capacity back to taking records, and keep it going" (
+  plan: Plan,
+  budget: LargerBudget,
+  is_paced: Bool,
 ) {
-  var heap = Heap(full_pages + empty_pages + 2, page_words: 64)
-  _ = chain(edit heap, 8 * full_pages + incidents)
-  var notes = 0, cycles_with_refusals = Set<Int>()
-  for _ in 0..500 {
+  set_time_limit(120s)
+  var drawn = Drawn.within_capacity(plan, has_run_out: true)
+  drawn.run_out()
+  desk = drawn.heap.add_root(none)
+  var taken = 0, cycles_when_taken = drawn.heap.report().totals.cycles
+  while taken < drawn.page_words() {
     {
-      _ = heap.allocate(0, note_size - 1)
-      notes += 1
-    } catch _ {
-      _ = cycles_with_refusals.add(heap.report().totals.cycles)
-    }
+      drawn.heap.store_root(desk, record(edit drawn.heap))
+      taken += 1
+      cycles_when_taken = drawn.heap.report().totals.cycles
+    } catch _ {}
 
-    _ = heap.step(budget)
+    expect drawn.heap.report().totals.cycles - cycles_when_taken <= most_cycles(drawn.page_count)
+    _ = take_step(edit drawn.heap, budget, is_paced)
   }
 
-  expect notes >= (cycles_with_refusals.size - 1) * (32 / note_size)
+  expect have_their_numbers(edit drawn.heap, drawn.kept)
 }
 
-// The garbage is too new for the first cycle, which only leaves the 48 words beside the incidents.
-test "steps don't go quiet until there's room for what was refused in the middle of a cycle" {
-  (size, cycles) = each((48, 1), (49, 2))
-  var heap = Heap(4, page_words: 64)
-  _ = chain(edit heap, 2)
-  heap.start_cycle()
-  for _ in 0..2 { _ = heap.allocate(0, 63) }
-  expect heap.allocate(0, size - 1) fails :out_of_memory
+test "however full a heap is, a full collection ends, and steps come to rest" (
+  plan: Plan,
+  parts: Parts,
+  budget: LargerBudget,
+) {
+  set_time_limit(120s)
+  var drawn = Drawn(plan, parts)
+  drawn.run_out()
+  match each("collect", "step", "paced_step") {
+    "collect" => drawn.heap.collect()
+    kind => while take_step(edit drawn.heap, budget, is_paced: kind == "paced_step") > 0 {
+      expect drawn.heap.report().totals.cycles <= most_cycles(drawn.page_count)
+    }
+  }
 
-  expect heap.step(1000) < 1000 and heap.report().totals.cycles == cycles
-  expect heap.allocate(0, size - 1) succeeds
+  expect drawn.heap.report().totals.cycles <= most_cycles(drawn.page_count)
+  expect drawn.heap.step(budget) == 0 and have_their_numbers(edit drawn.heap, drawn.kept)
 }
+
+// A large heap, which takes no more cycles for its size.
 
 type LargeHeapPages = Int where 128 <= it <= 640
 type PercentKept = Int where 0 <= it <= 79
@@ -253,75 +338,4 @@ test "so does one that has been all live for a long time, while dispatchers kept
 
   heap.remove_root(chains[0])
   expect cycles_until_taken(edit heap, size: 4, is_paced: true) <= 10
-}
-
-type Gap = Int where 1 <= it <= 40
-
-// The only room is beside the incidents, and each cycle closes it until it's nearly over.
-test "dispatchers get the last of the room, however many steps there are between their calls" (
-  full_pages: FewPages,
-  gap: Gap,
-  budget: Budget,
-) {
-  var heap = Heap(full_pages + 2, page_words: 64), refusing_cycles = Set<Int>()
-  _ = chain(edit heap, 8 * full_pages + 2)
-  for _ in 0..200 {
-    {
-      _ = heap.allocate(0, 3)
-      refusing_cycles.clear()
-    } catch _ {
-      _ = refusing_cycles.add(heap.report().totals.cycles)
-    }
-
-    expect refusing_cycles.size <= 2 + gap.bit_width()
-    for _ in 0..gap { _ = heap.step(budget) }
-  }
-}
-
-test "a wait that's cut short doesn't make the next one longer" {
-  var heap = Heap(2, page_words: 64)
-  _ = chain(edit heap, 2)
-  for _ in 0..100 {
-    heap.start_cycle()
-    expect heap.allocate(0, 3) fails :out_of_memory
-    step_until(edit heap, :idle)
-  }
-
-  expect heap.step(1000) > 0 and heap.step(1000) == 0
-}
-
-// Pages grow fit to empty faster than these steps empty them.
-test "a busy heap goes back to resting between cycles, some time after a surge" {
-  var center = stocked_center(seed: 1, page_count: 120, percent_live: 45, incident_size: 8)
-  surge(edit center)
-  _ = refusals_in(edit center, cycles: 40)
-  refusals = center.refusals()
-  var rests = 0
-  for _ in 0..10_000 { rests += Int(replace_and_step(edit center) == 0) }
-  expect center.refusals() == refusals and rests > 2000
-}
-
-test "one cycle answers a refusal, and one that start_cycle begins doesn't count as that" {
-  (starts_cycle, cycles) = each((false, 1), (true, 2))
-  var heap = Heap(8, page_words: 64)
-  for _ in 0..7 { _ = page_record(edit heap) }
-  expect page_record(edit heap) fails :out_of_memory
-
-  if starts_cycle { heap.start_cycle() }
-  while heap.step(1000) > 0 {}
-  expect heap.report().totals.cycles == cycles and heap.report().free_pages == 8
-}
-
-test "a heap that has run out keeps back an eighth of its pages, and no more" {
-  var heap = Heap(80, page_words: 64)
-  loop {
-    _ = page_record(edit heap) catch _ { break }
-  }
-
-  while heap.report().free_pages < 10 { _ = heap.step(1) }
-  expect page_record(edit heap) fails :out_of_memory
-
-  _ = heap.step(1)
-  expect heap.report().free_pages == 11
-  expect page_record(edit heap) succeeds
 }

@@ -29,6 +29,14 @@ test "with room to spare, a page is emptied if it's half live, but not if it's m
   expect heap.report().totals.moved_by_steps == moved
 }
 
+test "selection leaves free pages for the dispatchers" {
+  var heap = Heap(24, page_words: 64)
+  _ = chain(edit heap, 80, gap: 8)
+  heap.start_cycle()
+  step_until(edit heap, :relocating)
+  expect heap.report().free_pages == 2 and heap.report().tables_held == 4
+}
+
 test "a load moves its object, even in a full heap, and nothing moves twice" {
   var heap = Heap(5, page_words: 64)
   root = about_to_move(edit heap)
