@@ -133,6 +133,8 @@ fn Trial.audit(self) -> Int {
   live_words
 }
 
+// A Heap is unique, so it can only be copied a field at a time. List any new field here, since one
+// that's left out silently gets its default. Those that are only for proofs aren't needed.
 fn Heap.duplicate(self) -> Heap {
   Heap {
     words: @words,

@@ -8,6 +8,17 @@ import ./helpers {
   take_step,
 }
 
+// A recovery starts with just the reserve, and the free pages then grow by a share in each cycle.
+// Under 128 pages the reserve is one page, so each doubling of the heap adds some cycles. From
+// there on the reserve grows with the heap, so a larger one is allowed no more.
+fn doublings_to_recover(page_count: Int) -> Int { min(page_count, 128).bit_width() }
+
+// This is enough when the room comes from sparse pages.
+fn cycles_to_recover(page_count: Int) -> Int { 2 * doublings_to_recover(page_count) }
+
+// This is enough however full the pages are, though the first cycles may win a sixteenth of one.
+fn most_cycles(page_count: Int) -> Int { 16 * doublings_to_recover(page_count) }
+
 test "one cycle answers a refusal, and one that start_cycle begins doesn't count as that" {
   (starts_cycle, cycles) = each((false, 1), (true, 2))
   var heap = Heap(8, page_words: 64)
@@ -124,9 +135,6 @@ type ManyPages = Int where 128 <= it <= 512
 type PercentLive = Int where 5 <= it <= 33
 type IncidentSize = Int where 2 <= it <= 16
 
-// The free pages have to grow by a share in each cycle, or a large heap would take too long.
-fn cycles_to_recover(page_count: Int) -> Int { 2 * page_count.bit_width() }
-
 test "steps get any heap that's at most a third live over a surge" (
   seed: Int,
   page_count: ManyPages,
@@ -137,7 +145,7 @@ test "steps get any heap that's at most a third live over a surge" (
   var center = stocked_center(seed, page_count, percent_live, incident_size)
   surge(edit center)
   _ = refusals_in(edit center, cycles_to_recover(page_count))
-  expect refusals_in(edit center, cycles: 4) == 0
+  expect refusals_in(edit center, cycles: 8) == 0
 }
 
 // Pages grow fit to empty faster than these steps empty them.
@@ -225,9 +233,6 @@ test "sparse pages come back from behind a long run of dense ones" {
 // A drawn heap, at its capacity or beyond.
 
 type LargerBudget = Int where 1 <= it <= 300
-
-// The first cycles may win a sixteenth of a page each, but then the free pages grow by a share.
-fn most_cycles(page_count: Int) -> Int { 16 * page_count.bit_width() }
 
 test "steps get a heap at its capacity back to taking records, and keep it going" (
   plan: Plan,
