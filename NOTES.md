@@ -20,8 +20,8 @@
 8. Garbage doesn't crowd out new incidents: empty and sparse pages come back, and so does the
    garbage in fuller ones when room is short, even once the heap has run out and dispatchers keep
    asking.
-9. A full collection makes the room that README.md promises under "Sizing a heap", and so do steps
-   by the time that they come to rest.
+9. A full collection, and steps that have come to rest, each make the room that README.md promises
+   of them under "Sizing a heap".
 10. However full the heap is, a full collection ends, and steps come to rest once allocation stops.
 11. A heap that has run out doesn't take more cycles to recover because it's larger.
 12. A copy starts out holding just what its original holds, in any phase of a cycle, and a write to
