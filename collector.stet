@@ -72,7 +72,6 @@ fn Heap.work_for(edit self, budget: Size) -> Int {
   while work < budget {
     // Each piece of work leaves the heap sound, which is why a step can stop after any of them.
     invariant if (old self).is_sound() { @is_sound() }
-    invariant if @policy.is_recovering { old @policy.is_recovering }
     invariant if (old self).is_sound() {
       work >= 0
         and if work == 0 {
@@ -370,7 +369,6 @@ inline fn Heap.trace_fields(edit self, start: Int, end: Int, is_reported: Bool =
   claim is_reported or @totals == old @totals
 
   for position in start..end {
-    invariant is_reported or @totals == old @totals
     invariant if is_valid {
       @state().is_scanned_up_to(position) and @state().keeps_hold(old @state())
     }

@@ -114,8 +114,6 @@ proof fn beginning_a_scan(before: State, after: State, address: Int) {
   prove every waiting in after.unscanned { after.is_marked_object(waiting) } by {
     prove before.is_marked_object(waiting)
   }
-
-  unfold after.is_consistent()
 }
 
 proof fn scanning_a_field(state: State, position: Int) {
