@@ -172,8 +172,6 @@ fn Heap.pause_to_start_marking(edit self, starter: Starter) -> Int {
   claim if (old self).is_sound() and old @phase is :idle { @is_sound() }
   claim @has_roots_of(old self)
 
-  // This runs once in a cycle. In line, it would take registers from the loop of every step.
-  hint.no_inline()
   @phase = :marking
   @policy.begin_cycle(starter)
   @scanned_words = 0
@@ -277,8 +275,9 @@ inline fn Heap.scan_next_object(edit self) -> Int {
   proof if is_valid { finding_an_unscanned_object(old @state(), address) }
   @keep_scout_ahead()
   head = @words[address]
-  @scanned_words += header.object_size(head)
-  bitmap.set_run(edit @marks, address, header.object_size(head))
+  size: Size = header.object_size(head)
+  @scanned_words += size
+  bitmap.set_run(edit @marks, address, size)
   proof if is_valid { beginning_a_scan(old @state(), @state(), address) }
   count = header.reference_count(head)
   if count <= scout.few_references {
@@ -297,7 +296,7 @@ inline fn Heap.scan_next_object(edit self) -> Int {
   spec scanned = @state()
   @scanning = proof_only(-1)
   proof if is_valid { ending_a_scan(scanned, @state()) }
-  1 + count + header.object_size(head) / bitmap.block_size
+  1 + count + size / bitmap.block_size
 }
 
 inline fn Heap.keep_scout_ahead(edit self) {

@@ -11,7 +11,6 @@ part proofs/loads
 part proofs/marking, proofs/copying
 part proofs/selection, proofs/evacuation, proofs/promises
 
-import hint
 import ./parts/bitmap { count_between, is_set }
 import ./parts/forwarding { Forwarding, Jump }
 import ./parts/header
@@ -178,7 +177,8 @@ pub fn Heap.report(self) -> Report {
 
 // Makes an object whose references are empty and whose values are 0. It takes one more word than
 // it has fields. It never runs the collector, so Refs stay good, and a full heap is a failure.
-pub fn Heap.allocate(edit self, references: Size, values: Size) -> Ref fails AllocationError {
+pub inline fn Heap.allocate(edit self, references: Size, values: Size) -> Ref
+    fails AllocationError {
   claim @model == if succeeds { (old @model).with_blank(references, values) } else { old @model }
   claim if (old self).is_sound() { @follows(old self) }
   claim if (old self).is_sound() and succeeds { @holds(result, old @model.objects.size) }
@@ -264,8 +264,6 @@ fn Heap.find_room(edit self, size: Size) -> Int fails AllocationError {
   claim if (old self).is_sound() { @follows(old self) }
   claim if (old self).is_sound() and succeeds { @state().is_vacant(result, size) }
 
-  // Few allocations come here, and the rest are quicker without this in line.
-  hint.no_inline()
   if @pages_to_allocate() == 0 {
     is_kept_back = @policy.keeps_room_beside_survivors(is_selecting: @phase is :selecting)
     if not is_kept_back and @carve_beside_survivors(size) is some(address) { return address }
