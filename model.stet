@@ -224,7 +224,7 @@ spec fn marking_color(cycles: Int) -> Color {
   if cycles % 2 == 0 { :marked_even } else { :marked_odd }
 }
 
-// Words. These read one apart from parts/tags.stet and parts/header.stet, and so check that code.
+// Reading words. These share no code with the readers in parts/, and so are a check on them.
 
 // A reference is an address above a bit for each color.
 const color_count = 3
